@@ -1,0 +1,57 @@
+// Header fields. Every header line in a message is written here, from words that can't hold a line
+// break, so no supplied value can start a header of its own.
+
+// RFC 5322 asks for lines of 78 characters, and RFC 2047 allows 76 if they hold an encoded word.
+pub const fold_width = 76
+
+// RFC 5322 allows no line longer than this, without its CR LF.
+pub const max_line_size = 998
+
+// Printable ASCII that's never folded. It fits on a line with one more character, which is the
+// space before it, or the colon after it if it's a field's name.
+pub type Word = Text where 1 <= it.size < max_line_size and it.bytes.all(b => '!' <= b <= '~')
+
+// One whole field, with its last CR LF.
+pub type Field { pub readonly text: Text }
+  claim is_one_field(@text)
+
+// A reader starts a new field, or the body, at any line that doesn't begin with a space. Some also
+// break lines at a lone CR or LF, or end the header at a line that has only spaces.
+pub spec fn is_one_field(text: [u8]) -> Bool {
+  text.size > 2
+    and text[0] != ' '
+    and text[text.size - 2..] == "\r\n"
+    and only_folds(text[..text.size - 2])
+}
+
+// True if the text is printable ASCII, apart from each CR LF that a space and a word follow.
+pub spec fn only_folds(text: [u8]) -> Bool {
+  every i in 0..text.size {
+    match text[i] {
+      '\r' => i + 1 < text.size and text[i + 1] == '\n'
+      '\n' =>
+        0 < i < text.size - 2 and text[i - 1] == '\r' and text[i + 1] == ' ' and text[i + 2] > ' '
+      else => ' ' <= text[i] <= '~'
+    }
+  }
+}
+
+// Writes the words with a space before each, and folds before any that doesn't fit on its line.
+pub fn Field.new(name: Word, words: [Word]) -> Field {
+  claim result.text.starts_with("{name}:")
+
+  var text = "{name}:", column = name.size + 1
+  for word in words {
+    invariant only_folds(text) and text.starts_with("{name}:")
+
+    if column + 1 + word.size > fold_width {
+      text.add("\r\n")
+      column = 0
+    }
+
+    text.add(" {word}")
+    column += 1 + word.size
+  }
+
+  Field { text: text + "\r\n" }
+}
