@@ -1,0 +1,95 @@
+// Turns what people write, such as a subject or a name, into a header's words. Text that a reader
+// wouldn't get back as it is goes in RFC 2047's encoded words.
+import codec
+import ./field { Word, fold_width }
+
+// A word this long still fits after "Reply-To: ", the longest name that such text usually follows.
+// Some readers show an extra space if a field is folded before its first word.
+const max_word_size = fold_width - "Reply-To: ".size
+
+// The room that's left in an encoded word for its text.
+const max_payload_size = max_word_size - "=?utf-8?q??=".size
+
+// The characters of RFC 5322's atoms, which a name can use without quotes.
+const atom_chars =
+  ascii_set_where(c => c.is_letter() or c.is_digit() or "!#$%&'*+-/=?^_`\{|}~".has(c))
+
+// The characters that stand for themselves in any Q-encoded word, even one in a name.
+const q_literals = ascii_set_where(c => c.is_letter() or c.is_digit() or "!*+-/".has(c))
+
+// The words for free text, such as a subject.
+pub fn unstructured(text: Str) -> List<Word> {
+  plain_words(text, max_word_size) else encoded_words(text)
+}
+
+// The words for a person's name. It's quoted or encoded if it has punctuation, such as a comma or
+// an angle bracket, that a reader could take for another address.
+pub fn phrase(name: Str) -> List<Word> {
+  words = plain_words(name, max_word_size) else return encoded_words(name)
+  if words.all(word => word.bytes.all(b => atom_chars.has(b))) { return words }
+
+  plain_words(quoted(name), max_word_size) else encoded_words(name)
+}
+
+fn quoted(text: Str) -> Text { "\"{text.replace(`\`, `\\`).replace(`"`, `\"`)}\"" }
+
+// Splits text at its spaces. Returns none if it has to be encoded: if it isn't printable ASCII, has
+// a word over `max_size`, has spaces that a reader may trim, or looks as if it's encoded already.
+fn plain_words(text: Str, max_size: Int) -> List<Word>? {
+  if text.is_empty() { return [] }
+  if text.contains("=?") { return none }
+
+  var words = List<Word>()
+  for piece in text.split(' ') {
+    if piece.size > max_size { return none }
+    words.push(try Word.of(piece))
+  }
+
+  words
+}
+
+// Uses the Q encoding, which leaves Latin letters readable, unless base64 is shorter.
+fn encoded_words(text: Str) -> List<Word> {
+  is_q = text.bytes.sum(q_size) <= text.size.ceil_div(3) * 4
+
+  var words = List<Word>(), rest = text
+  while not rest.is_empty() {
+    // A reader may decode each word by itself, so a character is never split between two.
+    piece = rest.first_bytes(if is_q { q_capacity(rest) } else { max_payload_size / 4 * 3 })
+    payload = if is_q { "q?{q_encoded(piece)}" } else { "b?{codec.base64(piece)}" }
+    words.push("=?utf-8?{payload}?=")
+    rest = rest[piece.size..]
+  }
+
+  words
+}
+
+// How many of the first bytes fit in one Q-encoded word.
+fn q_capacity(bytes: [u8]) -> Size {
+  var used = 0
+  for count, b in bytes {
+    used += q_size(b)
+    if used > max_payload_size { return count }
+  }
+
+  bytes.size
+}
+
+fn q_size(b: u8) -> Int {
+  if b == ' ' or q_literals.has(b) { 1 } else { 3 }
+}
+
+fn q_encoded(bytes: [u8]) -> Text {
+  var out = ""
+  for b in bytes {
+    if b == ' ' {
+      out.push('_')
+    } else if q_literals.has(b) {
+      out.push(b)
+    } else {
+      out.add("={b.hex(2).upper_ascii()}")
+    }
+  }
+
+  out
+}
