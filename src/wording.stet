@@ -2,6 +2,7 @@
 // wouldn't get back as it is goes in RFC 2047's encoded words.
 import codec
 import ./field { Word, fold_width }
+import ./transfer { add_escape }
 
 // A word this long still fits after "Reply-To: ", the longest name that such text usually follows.
 // Some readers show an extra space if a field is folded before its first word.
@@ -87,7 +88,7 @@ fn q_encoded(bytes: [u8]) -> Text {
     } else if q_literals.has(b) {
       out.push(b)
     } else {
-      out.add("={b.hex(2).upper_ascii()}")
+      add_escape(edit out, b)
     }
   }
 

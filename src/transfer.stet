@@ -1,0 +1,94 @@
+// Transfer encodings, which turn a part's content into short lines of ASCII.
+import codec
+
+// RFC 2045's limit for a line of base64 or quoted-printable. Text with longer lines is encoded too,
+// so that no relay has a reason to wrap it.
+const line_width = 76
+
+pub table Encoding | label: Str {
+  seven_bit        | "7bit"
+  quoted_printable | "quoted-printable"
+  base64           | "base64"
+}
+
+// A part's content as it's sent.
+pub data Encoded { encoding: Encoding, text: Text }
+
+// Leaves text as it is if that's safe, and otherwise uses the shorter of the two encodings.
+//
+// A message has to end with a line break. So if this text `ends_message` and lacks one, it's
+// encoded, which adds a line break that the reader doesn't see.
+pub fn encode_text(given: Str, ends_message: Bool) -> Encoded {
+  text = with_crlf(given)
+  is_unfinished = ends_message and not text.is_empty() and not text.ends_with("\r\n")
+  if not is_unfinished and text.split_text("\r\n").all(is_safe_line) {
+    return Encoded { encoding: :seven_bit, text }
+  }
+
+  printable = quoted_printable(text)
+  if printable.size <= base64_lines_size(text.size) {
+    Encoded { encoding: :quoted_printable, text: printable }
+  } else {
+    Encoded { encoding: :base64, text: base64_lines(text) }
+  }
+}
+
+// MIME's text has CR LF between its lines, and no CR or LF by itself.
+fn with_crlf(text: Str) -> Text {
+  text.replace("\r\n", "\n").replace("\r", "\n").replace("\n", "\r\n")
+}
+
+// Relays may strip the spaces from the end of a line.
+fn is_safe_line(line: Str) -> Bool {
+  line.size <= line_width
+    and line.bytes.all(b => is_blank(b) or is_visible(b))
+    and not (line.bytes.last() is some(last) and is_blank(last))
+}
+
+fn is_blank(b: u8) -> Bool { b is ' ' | '\t' }
+
+fn is_visible(b: u8) -> Bool { '!' <= b <= '~' }
+
+// Encodes text whose lines end in CR LF. If its last line doesn't, that gets a soft line break.
+fn quoted_printable(text: Str) -> Text {
+  var out = ""
+  lines = text.split_text("\r\n")
+  for index, line in lines {
+    add_printable_line(edit out, line)
+    if index < lines.size - 1 { out.add("\r\n") } else if not line.is_empty() { out.add("=\r\n") }
+  }
+
+  out
+}
+
+fn add_printable_line(edit out: Text, line: [u8]) {
+  var column = 0
+  for at, b in line {
+    is_literal = if is_blank(b) { at < line.size - 1 } else { is_visible(b) and b != '=' }
+    size = if is_literal { 1 } else { 3 }
+
+    // The last column is kept for the = of a soft line break.
+    if column + size >= line_width {
+      out.add("=\r\n")
+      column = 0
+    }
+
+    if is_literal { out.push(b) } else { add_escape(edit out, b) }
+    column += size
+  }
+}
+
+// Writes a byte as = and two hex digits, which have to be capitals.
+pub fn add_escape(edit out: Text, b: u8) {
+  digits = "0123456789ABCDEF"
+  out.push('=')
+  out.push(digits[b / 16])
+  out.push(digits[b % 16])
+}
+
+fn base64_lines_size(size: Size) -> Int {
+  characters = size.ceil_div(3) * 4
+  characters + characters.ceil_div(line_width) * 2
+}
+
+fn base64_lines(bytes: [u8]) -> Text { codec.base64_wrapped(bytes, line_width) }
