@@ -1,0 +1,56 @@
+// The fields that say who a message is from and to, and what it's about.
+import time
+import ../mail_composer { Draft, Mailbox, Problem }
+import ./address { Address }
+import ./date { date_words }
+import ./field { Field, Word }
+import ./wording
+
+// `draft.bcc` must never be read here.
+pub fn message_fields(draft: Draft, id: Word, now: Moment, utc_offset: time.Offset) -> List<Field>
+    fails Problem {
+  date = date_words(now, utc_offset) else fail :time_out_of_range
+  var fields: List<Field> = [Field("Date", date), mailbox_field("From", [draft.from])]
+  if not draft.reply_to.is_empty() { fields.push(mailbox_field("Reply-To", draft.reply_to)) }
+  if not draft.to.is_empty() { fields.push(mailbox_field("To", draft.to)) }
+  if not draft.cc.is_empty() { fields.push(mailbox_field("Cc", draft.cc)) }
+
+  // Some relays fill in a missing To from the delivery list, which would show the blind copies.
+  if draft.to.is_empty() and draft.cc.is_empty() {
+    fields.push(Field("To", ["undisclosed-recipients:;"]))
+  }
+
+  if not draft.subject.is_empty() {
+    refuse_controls(draft.subject)
+    fields.push(Field("Subject", wording.unstructured(draft.subject)))
+  }
+
+  fields.push(Field("Message-ID", [id]))
+  fields.push(Field("MIME-Version", ["1.0"]))
+  fields
+}
+
+pub fn message_id(token: Str, sender: Address) -> Word { "<{token}@{sender.domain()}>" }
+
+pub fn address_of(mailbox: Mailbox) -> Address fails Problem {
+  Address.parse(mailbox.address) else fail :invalid_address(mailbox.address)
+}
+
+// Encoding would keep a line break out of this message's header. But a program that decodes the
+// value, as it does to reply or to save a file, may write it somewhere that isn't safe.
+pub fn refuse_controls(value: Str) fails Problem {
+  if value.split('\t').any(piece => piece.has_controls()) { fail :control_character(value) }
+}
+
+fn mailbox_field(name: Word, mailboxes: [Mailbox]) -> Field fails Problem {
+  var words = List<Word>()
+  for index, mailbox in mailboxes {
+    refuse_controls(mailbox.name)
+    address = address_of(mailbox).text
+    comma = if index < mailboxes.size - 1 { "," } else { "" }
+    words.append(wording.phrase(mailbox.name))
+    words.push(if mailbox.name.is_empty() { "{address}{comma}" } else { "<{address}>{comma}" })
+  }
+
+  Field(name, words)
+}

@@ -1,0 +1,115 @@
+import mail_composer { Draft, Mailbox, Problem, compose }
+import extra/mime
+import ./helpers { blank, composed, field_names, now, parsed, random, token }
+
+test "a plain message" {
+  draft = Draft {
+    from: Mailbox("shop@example.com", "The Café"),
+    reply_to: [Mailbox("help@example.com")],
+    to: [Mailbox("ann@x.test", "Lee, Ann"), Mailbox("bo@x.test")],
+    cc: [Mailbox("cy@x.test", "Cy")],
+    bcc: [Mailbox("audit@example.com", "Audit")],
+    subject: "Your receipt",
+    text: "Thank you.\n",
+  }
+
+  expected = """
+    Date: Wed, 06 Jan 2027 10:30:00 +0100
+    From: =?utf-8?b?VGhlIENhZsOp?= <shop@example.com>
+    Reply-To: help@example.com
+    To: "Lee, Ann" <ann@x.test>, bo@x.test
+    Cc: Cy <cy@x.test>
+    Subject: Your receipt
+    Message-ID: <{token}@example.com>
+    MIME-Version: 1.0
+    Content-Type: text/plain; charset=utf-8
+    Content-Transfer-Encoding: 7bit
+
+    Thank you.
+
+    """
+
+  message = compose(draft, now(), random, utc_offset: 60)
+  expect message.text == expected.replace("\n", "\r\n")
+  expect message.id == "<{token}@example.com>" and message.sender == "shop@example.com"
+  expect message.recipients == ["ann@x.test", "bo@x.test", "cy@x.test", "audit@example.com"]
+}
+
+test "blind copies leave no trace in the message" {
+  copied = composed(Draft { ..blank(), bcc: [Mailbox(each("bo@x.test", "ann@x.test"), "Bo")] })
+  expect copied.text == composed(blank()).text
+}
+
+test "a message with only blind copies names nobody" {
+  message = composed(Draft { ..blank(), to: [], bcc: [Mailbox("bo@x.test")] })
+  expect parsed(message).headers.get_text("To") == "undisclosed-recipients:;"
+  expect message.recipients == ["bo@x.test"] and not message.text.contains("bo@")
+}
+
+test "an address is delivered to once, however its domain is spelled" {
+  cc = ["ann@X.TEST", "Ann@x.test", "jan@müller.de"].map(address => Mailbox(address))
+  message = composed(Draft { ..blank(), cc, bcc: [Mailbox("jan@xn--mller-kva.de")] })
+  expect message.recipients == ["ann@x.test", "Ann@x.test", "jan@xn--mller-kva.de"]
+}
+
+test "a message needs a recipient, enough random bytes and a real date" {
+  expect composed(Draft { ..blank(), to: [] }) fails :no_recipients
+  expect compose(blank(), now(), random[..15]) fails :too_few_random_bytes
+  expect compose(blank(), Moment.from_seconds(-3_000_000_000), random) fails :time_out_of_range
+}
+
+type Role = from | reply_to | to | cc | bcc
+
+fn with_mailbox(role: Role, mailbox: Mailbox) -> Draft {
+  match role {
+    :from => Draft { ..blank(), from: mailbox }
+    :reply_to => Draft { ..blank(), reply_to: [mailbox] }
+    :to => Draft { ..blank(), to: [mailbox] }
+    :cc => Draft { ..blank(), cc: [mailbox] }
+    :bcc => Draft { ..blank(), bcc: [mailbox] }
+  }
+}
+
+test "a bad address is refused wherever it is" {
+  mailbox = Mailbox("a@x.test\r\nBcc: b@x.test")
+  expect composed(with_mailbox(each(Role.all), mailbox)) fails :invalid_address(_)
+}
+
+test "a line break in a subject or a name is refused" {
+  value = "Hi{each("\r\n", "\n", "\r", "\u{0}", "\u{85}")}Bcc: eve@x.test"
+  role = each(Role.from, :reply_to, :to, :cc)
+  expect composed(Draft { ..blank(), subject: value }) fails :control_character(_)
+  expect composed(with_mailbox(role, Mailbox("a@x.test", value))) fails :control_character(_)
+}
+
+test "a problem is shown on one line" {
+  expect "{Problem.invalid_address("a\nb")}" == `"a\nb" isn't an address that mail can be sent to`
+}
+
+table Piece | text: Str {
+  word      | "Ann"
+  space     | " "
+  comma     | ","
+  quote     | `"`
+  backslash | `\`
+  comment   | "(x)"
+  address   | "<eve@x.test>"
+  group     | ":;"
+  encoded   | "=?utf-8?q?x?="
+  accent    | "é"
+  separator | "\u{2028}"
+}
+
+test "names read back as they were written, and add no address or field" (
+  names: List<List<Piece>>,
+) {
+  cc = names.map(name => Mailbox("bo@x.test", "A{name.map(piece => piece.text).join("")}z"))
+  if cc.is_empty() { return }
+
+  message = composed(Draft { ..blank(), cc })
+  root = parsed(message)
+  found = mime.parse_mailboxes_strict(root.headers.get("Cc") else panic("no Cc"))
+  expect found.map(mailbox => Mailbox(mailbox.address, mailbox.name)) == cc
+  expect field_names(root)
+    == "Date From To Cc Message-ID MIME-Version Content-Type Content-Transfer-Encoding"
+}
