@@ -8,8 +8,8 @@ pub module
 
 import codec
 import time
-import ./src/entity { Entity }
 import ./src/headers
+import ./src/layout
 
 // How many random bytes `compose` needs.
 pub const random_size = 16
@@ -20,7 +20,8 @@ pub data Mailbox { address: Text, name: Text = "" }
 // Short for a Mailbox's fields, as in Mailbox("ann@example.com", "Ann Lee").
 pub fn Mailbox.new(address: Str, name: Str = "") -> Mailbox { Mailbox { address, name } }
 
-// What to send. Lines of `text` may end in LF, CR LF or CR.
+// What to send. `text` and `html` are two versions of the same body, and one that's empty is left
+// out. Their lines may end in LF, CR LF or CR.
 pub data Draft {
   from: Mailbox,
   reply_to: List<Mailbox> = [],
@@ -29,6 +30,7 @@ pub data Draft {
   bcc: List<Mailbox> = [],
   subject: Text = "",
   text: Text = "",
+  html: Text = "",
 }
 
 // - `text`: the whole message, in ASCII lines that end in CR LF. SMTP's dots aren't doubled.
@@ -75,7 +77,7 @@ pub fn compose(draft: Draft, now: Moment, random: [u8], utc_offset: time.Offset 
   if recipients.is_empty() { fail :no_recipients }
 
   fields = headers.message_fields(draft, id, now, utc_offset)
-  text = Entity.of_text("text/plain", draft.text, true).written_after(fields)
+  text = layout.content_of(draft, token).written_after(fields)
   Message { text, id, sender: sender.text, recipients }
 }
 

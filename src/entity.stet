@@ -1,4 +1,5 @@
 // MIME entities. An entity is a message's content, or one part of it.
+import ./boundary { choose_boundary }
 import ./field { Field, Word }
 import ./transfer { Encoded }
 
@@ -15,6 +16,33 @@ fn Entity.leaf(content_type: [Word], take content: Encoded) -> Entity {
     Field("Content-Transfer-Encoding", [content.encoding.label]),
   ]
   Entity { fields, body: take content.text }
+}
+
+pub type Multipart = alternative
+
+// Joins entities into a multipart, or returns the entity itself if there's only one.
+pub fn Entity.group(kind: Multipart, take entities: List<Entity>, token: Str) -> Entity {
+  require not entities.is_empty()
+
+  if entities.size == 1 { return entities.remove(0) }
+
+  // Base64 and quoted-printable never have "=_". The kind keeps each boundary from being the start
+  // of an outer one, which would confuse a reader that compares only the start of a line.
+  parts = entities.map(entity => entity.written_after([]))
+  boundary = choose_boundary("=_{kind.name}_{token}", parts)
+  content_type = Field("Content-Type", ["multipart/{kind.name};", "boundary=\"{boundary}\""])
+  Entity { fields: [content_type], body: multipart_body(parts, boundary) }
+}
+
+// The line break after each part belongs to the next boundary line, and not to the part.
+fn multipart_body(parts: [Text], boundary: Str) -> Text {
+  proved require every part in parts { not part.contains(boundary) }
+
+  var out = ""
+  for part in parts { out.add("--{boundary}\r\n{part}\r\n") }
+
+  out.add("--{boundary}--\r\n")
+  out
 }
 
 // Writes the entity, with `outer_fields` before its own.

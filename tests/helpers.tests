@@ -34,3 +34,11 @@ pub fn parsed(message: Message) -> mime.Part {
 pub fn field_names(entity: mime.Part) -> Text {
   entity.headers.fields().map(field => field.name).join(" ")
 }
+
+// Describes the nesting, as in "alternative(text/plain text/html)".
+pub fn outline(entity: mime.Part) -> Text {
+  media_type = entity.headers.content_type()
+  if not entity.is_multipart { return media_type }
+
+  "{media_type.trim_prefix("multipart/")}({entity.parts.map(outline).join(" ")})"
+}
