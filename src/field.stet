@@ -7,9 +7,16 @@ pub const fold_width = 76
 // RFC 5322 allows no line longer than this, without its CR LF.
 pub const max_line_size = 998
 
-// Printable ASCII that's never folded. It fits on a line with one more character, which is the
-// space before it, or the colon after it if it's a field's name.
-pub type Word = Text where 1 <= it.size < max_line_size and it.bytes.all(b => '!' <= b <= '~')
+// Printable ASCII that's never folded, even at a space inside it. It fits on a line with one more
+// character, which is the space before it, or the colon after it if it's a field's name.
+pub type Word = Text where is_word(it)
+
+fn is_word(text: [u8]) -> Bool {
+  1 <= text.size < max_line_size
+    and text.all(b => ' ' <= b <= '~')
+    and text[0] != ' '
+    and text[text.size - 1] != ' '
+}
 
 // One whole field, with its last CR LF.
 pub type Field { pub readonly text: Text }

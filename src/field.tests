@@ -15,8 +15,13 @@ test "the longest word has a line of 998 characters to itself" {
   expect Word.of(longest + "x") is none
 }
 
-test "a word has no space, line break or accent" {
-  expect Word.of(each("", "a b", "a\r", "a\nb", "a\tb", "\u{0}", "\u{7f}", "é")) is none
+test "a word has no line break, accent or space at its ends" {
+  expect Word.of(each("", " a", "a ", "a\r", "a\nb", "a\tb", "\u{0}", "\u{7f}", "é")) is none
+}
+
+test "a field isn't folded inside a word" {
+  word = "a b".repeat(30)
+  expect Field("X", [word]).text == "X:\r\n {word}\r\n"
 }
 
 test "unfolding gives the words back" (sizes: List<u8>) {
