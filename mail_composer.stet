@@ -20,6 +20,13 @@ pub data Mailbox { address: Text, name: Text = "" }
 // Short for a Mailbox's fields, as in Mailbox("ann@example.com", "Ann Lee").
 pub fn Mailbox.new(address: Str, name: Str = "") -> Mailbox { Mailbox { address, name } }
 
+// A file to send. `media_type` may have parameters, as in "text/csv; charset=utf-8".
+pub data Attachment {
+  file_name: Text,
+  bytes: List<u8>,
+  media_type: Text = "application/octet-stream",
+}
+
 // What to send. `text` and `html` are two versions of the same body, and one that's empty is left
 // out. Their lines may end in LF, CR LF or CR.
 pub data Draft {
@@ -31,6 +38,7 @@ pub data Draft {
   subject: Text = "",
   text: Text = "",
   html: Text = "",
+  attachments: List<Attachment> = [],
 }
 
 // - `text`: the whole message, in ASCII lines that end in CR LF. SMTP's dots aren't doubled.
@@ -44,6 +52,7 @@ pub type Problem =
   | no_recipients
   | invalid_address(Text)
   | control_character(Text)
+  | invalid_media_type(Text)
   | too_few_random_bytes
   | time_out_of_range
 
@@ -53,6 +62,7 @@ Problem is Shown {
       :no_recipients => "the message has no recipients"
       :invalid_address(address) => "{shown(address)} isn't an address that mail can be sent to"
       :control_character(text) => "{shown(text)} has a line break or another control character"
+      :invalid_media_type(text) => "{shown(text)} isn't a media type, such as image/png"
       :too_few_random_bytes => "a message needs {random_size} random bytes"
       :time_out_of_range => "a message's date has to be in the years 1900 to 9999"
     }

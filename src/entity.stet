@@ -1,24 +1,44 @@
 // MIME entities. An entity is a message's content, or one part of it.
 import ./boundary { choose_boundary }
 import ./field { Field, Word }
+import ./parameters { MediaType }
 import ./transfer { Encoded }
 
 // The fields that describe some content, and that content as it's sent.
 pub type Entity { fields: List<Field>, body: Text }
 
 pub fn Entity.of_text(media_type: Word, text: Str, ends_message: Bool) -> Entity {
-  Entity.leaf(["{media_type};", "charset=utf-8"], transfer.encode_text(text, ends_message))
+  Entity.leaf(["{media_type};", "charset=utf-8"], transfer.encode_text(text, ends_message), [])
 }
 
-fn Entity.leaf(content_type: [Word], take content: Encoded) -> Entity {
+// `labels` are the fields that name the file.
+pub fn Entity.of_file(media_type: MediaType, bytes: [u8], labels: [Field]) -> Entity {
+  claim transfer.decodes_to(result.body, bytes) or result.body == bytes
+
+  if media_type.essence == "message/rfc822" and transfer.unencoded_message(bytes) is some(content) {
+    return Entity.leaf(media_type.words, content, labels)
+  }
+
+  // RFC 2046 forbids base64 for a type that holds other parts, and some readers wouldn't decode it.
+  // So such a file is sent as plain bytes.
+  content_type: List<Word> = if media_type.has_parts() {
+    ["application/octet-stream"]
+  } else {
+    media_type.words
+  }
+
+  Entity.leaf(content_type, transfer.encode_file(bytes), labels)
+}
+
+fn Entity.leaf(content_type: [Word], take content: Encoded, labels: [Field]) -> Entity {
   fields: List<Field> = [
     Field("Content-Type", content_type),
     Field("Content-Transfer-Encoding", [content.encoding.label]),
   ]
-  Entity { fields, body: take content.text }
+  Entity { fields: fields + labels, body: take content.text }
 }
 
-pub type Multipart = alternative
+pub type Multipart = mixed | alternative
 
 // Joins entities into a multipart, or returns the entity itself if there's only one.
 pub fn Entity.group(kind: Multipart, take entities: List<Entity>, token: Str) -> Entity {

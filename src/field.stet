@@ -18,6 +18,10 @@ fn is_word(text: [u8]) -> Bool {
     and text[text.size - 1] != ' '
 }
 
+pub fn is_field_name(name: [u8]) -> Bool {
+  not name.is_empty() and name.all(b => '!' <= b <= '~' and b != ':')
+}
+
 // One whole field, with its last CR LF.
 pub type Field { pub readonly text: Text }
   claim is_one_field(@text)

@@ -35,6 +35,10 @@ pub fn MediaType.parse(given: Str) -> MediaType? {
   MediaType { essence, words: try with_semicolons(pieces) }
 }
 
+pub fn MediaType.has_parts(self) -> Bool {
+  @essence.starts_with("multipart/") or @essence.starts_with("message/")
+}
+
 fn is_token(text: Str) -> Bool {
   not text.is_empty() and text.bytes.all(b => token_chars.has(b))
 }

@@ -1,5 +1,6 @@
 // Transfer encodings, which turn a part's content into short lines of ASCII.
 import codec
+import ./field { is_field_name, max_line_size }
 
 // RFC 2045's limit for a line of base64 or quoted-printable. Text with longer lines is encoded too,
 // so that no relay has a reason to wrap it.
@@ -33,6 +34,45 @@ pub fn encode_text(given: Str, ends_message: Bool) -> Encoded {
   }
 }
 
+// Files are sent in base64, even if they're text, since a reader may change the line endings of
+// anything else.
+pub fn encode_file(bytes: [u8]) -> Encoded {
+  claim result.encoding == :base64 and decodes_to(result.text, bytes)
+
+  Encoded { encoding: :base64, text: base64_lines(bytes) }
+}
+
+// True if a strict decoder that skips line breaks reads exactly `bytes` from the text.
+pub spec fn decodes_to(text: [u8], bytes: [u8]) -> Bool {
+  codec.base64_decoded_strict(codec.without_line_breaks(text), codec.base64_standard) == some(bytes)
+}
+
+// Returns an attached message as it is. Returns none if a mail server couldn't carry it that way,
+// or if it doesn't start with a header, since readers would try to parse it and may lose some of
+// it.
+pub fn unencoded_message(bytes: [u8]) -> Encoded? {
+  claim if result is some(content) { content.encoding == :seven_bit and content.text == bytes }
+
+  text = try bytes.utf8()
+  lines = text.split_text("\r\n")
+  is_safe = lines.all(line => line.size <= max_line_size and is_printable(line))
+  if not (is_safe and text.ends_with("\r\n") and starts_with_header(lines)) { return none }
+
+  Encoded { encoding: :seven_bit, text }
+}
+
+fn starts_with_header(lines: [Str]) -> Bool {
+  for index, line in lines {
+    first = line.get(0) else return index > 0
+    if index > 0 and is_blank(first) { continue }
+
+    (name, value) = line.cut(':')
+    if value is none or not is_field_name(name) { return false }
+  }
+
+  false
+}
+
 // MIME's text has CR LF between its lines, and no CR or LF by itself.
 fn with_crlf(text: Str) -> Text {
   text.replace("\r\n", "\n").replace("\r", "\n").replace("\n", "\r\n")
@@ -41,9 +81,11 @@ fn with_crlf(text: Str) -> Text {
 // Relays may strip the spaces from the end of a line.
 fn is_safe_line(line: Str) -> Bool {
   line.size <= line_width
-    and line.bytes.all(b => is_blank(b) or is_visible(b))
+    and is_printable(line)
     and not (line.bytes.last() is some(last) and is_blank(last))
 }
+
+fn is_printable(line: [u8]) -> Bool { line.all(b => is_blank(b) or is_visible(b)) }
 
 fn is_blank(b: u8) -> Bool { b is ' ' | '\t' }
 
@@ -91,4 +133,30 @@ fn base64_lines_size(size: Size) -> Int {
   characters + characters.ceil_div(line_width) * 2
 }
 
-fn base64_lines(bytes: [u8]) -> Text { codec.base64_wrapped(bytes, line_width) }
+// This does what codec.base64_wrapped does, but that function claims nothing about its result.
+fn base64_lines(bytes: [u8]) -> Text {
+  claim decodes_to(result, bytes)
+
+  var encoded = ""
+  codec.add_base64(edit encoded, bytes, codec.base64_standard)
+  proof codec.base64_round_trip(bytes, codec.base64_standard)
+
+  var out = "", at = 0
+  while at < encoded.size {
+    invariant 0 <= at <= encoded.size and codec.without_line_breaks(out) == encoded.bytes[..at]
+
+    end = min(at + line_width, encoded.size)
+    proof adds_line(out, encoded.bytes[at..end])
+    out.add(encoded[at..end])
+    out.add("\r\n")
+    at = end
+  }
+
+  out
+}
+
+proof fn adds_line(text: [u8], line: [u8]) {
+  require every b in line { b != '\r' and b != '\n' }
+  claim codec.without_line_breaks(text + line) == codec.without_line_breaks(text) + line
+  claim codec.without_line_breaks(text + line + "\r\n") == codec.without_line_breaks(text) + line
+}

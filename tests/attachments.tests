@@ -1,0 +1,80 @@
+import mail_composer { Attachment, Draft, Message }
+import extra/mime
+import ./helpers { blank, composed, outline, parsed, token }
+
+fn with_files(attachments: List<Attachment>) -> Message {
+  composed(Draft { ..blank(), text: "Hi\n", attachments })
+}
+
+fn file(bytes: [u8], media_type: Str) -> Attachment {
+  Attachment { file_name: "a b", bytes, media_type }
+}
+
+test "an attachment follows the body" {
+  expected = """
+    --=_mixed_{token}
+    Content-Type: text/csv; charset=utf-8
+    Content-Transfer-Encoding: base64
+    Content-Disposition: attachment; filename="a b"
+
+    YSxiCg==
+
+    --=_mixed_{token}--
+
+    """
+
+  message = with_files([file("a,b\n", "text/csv;charset=utf-8")])
+  expect message.text.ends_with(expected.replace("\n", "\r\n"))
+  expect outline(parsed(message)) == "mixed(text/plain text/csv)"
+}
+
+test "an attachment by itself needs no multipart" {
+  root = parsed(composed(Draft { ..blank(), attachments: [file("%PDF", "application/pdf")] }))
+  expect outline(root) == "application/pdf" and root.headers.file_name() == "a b"
+  expect root.decoded_body_strict() == "%PDF".bytes
+}
+
+test "files of every size around a line's end decode exactly" {
+  bytes = List.filled_by(each(0..120), at => u8.wrap(at * 37 + 13))
+  expect parsed(with_files([file(bytes, "text/plain")])).parts[1].decoded_body_strict() == bytes
+}
+
+type Kind = text | message | multipart
+
+test "any files decode to their exact bytes, in order" (files: List<(Kind, List<u8>)>) {
+  attachments = files.map(
+    ((kind, bytes)) => file(bytes, ["text/plain", "message/rfc822", "multipart/mixed"][Int(kind)])
+  )
+  message = with_files(attachments)
+  expect parsed(message).attachments().map(found => found.decoded_body_strict())
+    == files.map(pair => pair.1)
+}
+
+test "a message is attached as it is, even if it was composed with the same random bytes" {
+  inner = with_files([file("%PDF", "application/pdf")]).text
+  root = parsed(with_files([file(inner, "message/rfc822")]))
+  expect outline(root) == "mixed(text/plain message/rfc822)"
+  expect root.parts[1].body == inner.bytes
+  expect root.headers.param_strict("Content-Type", "boundary") == "=_mixed_{token}0"
+}
+
+test "a message that a server couldn't carry as it is goes as plain bytes" {
+  inner =
+    each("A: b\n\nc\n", "A: b\r\n\r\nc", "A: é\r\n", "A: \u{0}\r\n", "A: {"b".repeat(996)}\r\n")
+  root = parsed(with_files([file(inner, "Message/RFC822")]))
+  expect outline(root) == "mixed(text/plain application/octet-stream)"
+  expect root.parts[1].decoded_body_strict() == inner.bytes
+}
+
+test "a file with no header isn't labeled as a message" {
+  inner = each(" \r\n", "\r\n", "Hello\r\n", "A: b\r\nno name: c\r\n", " A: b\r\n")
+  root = parsed(with_files([file(inner, "message/rfc822")]))
+  expect outline(root) == "mixed(text/plain application/octet-stream)"
+}
+
+test "a file's name or type can't start a header" {
+  expect with_files([file("", "a/b\r\nBcc: eve@x.test")]) fails :invalid_media_type(_)
+  expect with_files([
+    Attachment { file_name: "a\r\nBcc: eve@x.test", bytes: [] },
+  ]) fails :control_character(_)
+}
