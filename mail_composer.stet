@@ -20,6 +20,9 @@ pub data Mailbox { address: Text, name: Text = "" }
 // Short for a Mailbox's fields, as in Mailbox("ann@example.com", "Ann Lee").
 pub fn Mailbox.new(address: Str, name: Str = "") -> Mailbox { Mailbox { address, name } }
 
+// A picture to show in the body. If its `id` is "logo", the HTML shows it by <img src="cid:logo">.
+pub data Picture { id: Text, media_type: Text, bytes: List<u8>, file_name: Text = "" }
+
 // A file to send. `media_type` may have parameters, as in "text/csv; charset=utf-8".
 pub data Attachment {
   file_name: Text,
@@ -38,6 +41,7 @@ pub data Draft {
   subject: Text = "",
   text: Text = "",
   html: Text = "",
+  pictures: List<Picture> = [],
   attachments: List<Attachment> = [],
 }
 
@@ -53,6 +57,8 @@ pub type Problem =
   | invalid_address(Text)
   | control_character(Text)
   | invalid_media_type(Text)
+  | invalid_picture_id(Text)
+  | repeated_picture_id(Text)
   | too_few_random_bytes
   | time_out_of_range
 
@@ -63,6 +69,8 @@ Problem is Shown {
       :invalid_address(address) => "{shown(address)} isn't an address that mail can be sent to"
       :control_character(text) => "{shown(text)} has a line break or another control character"
       :invalid_media_type(text) => "{shown(text)} isn't a media type, such as image/png"
+      :invalid_picture_id(id) => "{shown(id)} can't be a picture's id"
+      :repeated_picture_id(id) => "two pictures have the id {shown(id)}"
       :too_few_random_bytes => "a message needs {random_size} random bytes"
       :time_out_of_range => "a message's date has to be in the years 1900 to 9999"
     }

@@ -38,7 +38,7 @@ fn Entity.leaf(content_type: [Word], take content: Encoded, labels: [Field]) -> 
   Entity { fields: fields + labels, body: take content.text }
 }
 
-pub type Multipart = mixed | alternative
+pub type Multipart = mixed | alternative | related
 
 // Joins entities into a multipart, or returns the entity itself if there's only one.
 pub fn Entity.group(kind: Multipart, take entities: List<Entity>, token: Str) -> Entity {
@@ -50,8 +50,13 @@ pub fn Entity.group(kind: Multipart, take entities: List<Entity>, token: Str) ->
   // of an outer one, which would confuse a reader that compares only the start of a line.
   parts = entities.map(entity => entity.written_after([]))
   boundary = choose_boundary("=_{kind.name}_{token}", parts)
-  content_type = Field("Content-Type", ["multipart/{kind.name};", "boundary=\"{boundary}\""])
-  Entity { fields: [content_type], body: multipart_body(parts, boundary) }
+  var content_type: List<Word> = ["multipart/{kind.name};"]
+
+  // RFC 2387 needs the type of the first part, which here is always the HTML.
+  if kind == :related { content_type.push(`type="text/html";`) }
+
+  content_type.push("boundary=\"{boundary}\"")
+  Entity { fields: [Field("Content-Type", content_type)], body: multipart_body(parts, boundary) }
 }
 
 // The line break after each part belongs to the next boundary line, and not to the part.

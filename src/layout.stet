@@ -1,15 +1,27 @@
-// Chooses how a draft's content is nested. A multipart is used only where it has two parts or more.
-import ../mail_composer { Attachment, Draft, Problem }
+// Chooses how a draft's content is nested. A multipart is used only where it has two parts or more,
+// so the deepest nesting is this:
+//
+//   mixed
+//     alternative
+//       the text
+//       related
+//         the HTML
+//         each picture
+//     each attachment
+import ../mail_composer { Attachment, Draft, Picture, Problem }
 import ./entity { Entity }
-import ./field { Field }
+import ./field { Field, Word }
 import ./headers { refuse_controls }
 import ./parameters { Disposition, MediaType, disposition_words }
+
+// The characters of an RFC 5322 msg-id. Its @ is optional here, as it is in every mail program.
+const id_chars = ascii_set_where(c => '!' <= c <= '~' and not `()<>[]:;,\"`.has(c))
 
 // `token` is the random text that each boundary includes.
 pub fn content_of(draft: Draft, token: Str) -> Entity fails Problem {
   has_text = not draft.text.is_empty()
   has_html = not draft.html.is_empty()
-  part_count = Int(has_text) + Int(has_html) + draft.attachments.size
+  part_count = Int(has_text) + Int(has_html) + draft.pictures.size + draft.attachments.size
   if part_count == 0 { return Entity.of_text("text/plain", "", true) }
 
   // A reader shows the last alternative that it can, so the HTML goes after the text.
@@ -20,14 +32,38 @@ pub fn content_of(draft: Draft, token: Str) -> Entity fails Problem {
   }
 
   if has_html {
-    alternatives.push(Entity.of_text("text/html", draft.html, is_alone))
+    var related: List<Entity> = [Entity.of_text("text/html", draft.html, is_alone)]
+    related.append(picture_entities(draft.pictures))
+    alternatives.push(Entity.group(:related, related, token))
   }
 
   var mixed = List<Entity>()
   if not alternatives.is_empty() { mixed.push(Entity.group(:alternative, alternatives, token)) }
+
+  // With no HTML to place them, pictures are shown after the text.
+  if not has_html { mixed.append(picture_entities(draft.pictures)) }
   for attachment in draft.attachments { mixed.push(attachment_entity(attachment)) }
 
   Entity.group(:mixed, mixed, token)
+}
+
+fn picture_entities(pictures: [Picture]) -> List<Entity> fails Problem {
+  var entities = List<Entity>(), ids = Set<Text>()
+  for picture in pictures {
+    id = content_id(picture.id) else fail :invalid_picture_id(picture.id)
+    if ids.has(picture.id) { fail :repeated_picture_id(picture.id) }
+
+    ids.add(picture.id)
+    labels = [disposition_field(:inline, picture.file_name), Field("Content-ID", [id])]
+    entities.push(Entity.of_file(media_type_of(picture.media_type), picture.bytes, labels))
+  }
+
+  entities
+}
+
+fn content_id(id: Str) -> Word? {
+  is_valid = not id.is_empty() and id.bytes.all(b => id_chars.has(b)) and not id.contains("=?")
+  if is_valid { Word.of("<{id}>") } else { none }
 }
 
 fn attachment_entity(attachment: Attachment) -> Entity fails Problem {

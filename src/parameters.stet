@@ -60,7 +60,7 @@ fn with_semicolons(pieces: [Text]) -> List<Word>? {
   words
 }
 
-pub type Disposition = attachment
+pub type Disposition = attachment | inline
 
 // The words of a Content-Disposition. An empty `file_name` is left out.
 pub fn disposition_words(disposition: Disposition, file_name: Str) -> List<Word> {

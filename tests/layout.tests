@@ -1,15 +1,36 @@
-import mail_composer { Draft }
+import mail_composer { Attachment, Draft, Picture }
 import ./helpers { blank, composed, outline, parsed, token }
 
-fn nesting(text: Str, html: Str) -> Text {
-  outline(parsed(composed(Draft { ..blank(), text, html })))
+fn picture(id: Str) -> Picture {
+  Picture { id, media_type: "image/png", bytes: [137, 80, 78, 71] }
+}
+
+fn nesting(text: Str, html: Str, picture_count: Size, attachment_count: Size) -> Text {
+  pictures = List.filled_by(picture_count, n => picture("p{n}"))
+  attachments =
+    List.filled(attachment_count, Attachment { file_name: "a", media_type: "text/csv", bytes: [] })
+  outline(parsed(composed(Draft { ..blank(), text, html, pictures, attachments })))
 }
 
 test nesting {
-  "", ""      => "text/plain"
-  "Hi", ""    => "text/plain"
-  "", "<p>"   => "text/html"
-  "Hi", "<p>" => "alternative(text/plain text/html)"
+  "", "", 0, 0      => "text/plain"
+  "Hi", "", 0, 0    => "text/plain"
+  "", "<p>", 0, 0   => "text/html"
+  "Hi", "<p>", 0, 0 => "alternative(text/plain text/html)"
+  "", "", 1, 0      => "image/png"
+  "", "", 2, 0      => "mixed(image/png image/png)"
+  "Hi", "", 1, 0    => "mixed(text/plain image/png)"
+  "", "<p>", 2, 0   => "related(text/html image/png image/png)"
+  "Hi", "<p>", 1, 0 => "alternative(text/plain related(text/html image/png))"
+  "", "", 0, 1      => "text/csv"
+  "", "", 0, 2      => "mixed(text/csv text/csv)"
+  "Hi", "", 0, 1    => "mixed(text/plain text/csv)"
+  "", "<p>", 0, 1   => "mixed(text/html text/csv)"
+  "Hi", "<p>", 0, 1 => "mixed(alternative(text/plain text/html) text/csv)"
+  "", "", 1, 1      => "mixed(image/png text/csv)"
+  "Hi", "", 1, 1    => "mixed(text/plain image/png text/csv)"
+  "", "<p>", 1, 1   => "mixed(related(text/html image/png) text/csv)"
+  "Hi", "<p>", 1, 1 => "mixed(alternative(text/plain related(text/html image/png)) text/csv)"
 }
 
 test "two versions of a body" {
@@ -42,4 +63,39 @@ test "a body that holds the boundary can't start a part" {
   root = parsed(composed(Draft { ..blank(), text, html: "<p>" }))
   expect root.headers.param_strict("Content-Type", "boundary") == "=_alternative_{token}1"
   expect root.parts.map(entity => entity.text_strict()) == [text, "<p>"]
+}
+
+test "a picture is inline, under its id" {
+  root =
+    parsed(composed(Draft { ..blank(), html: "<img src=cid:logo>", pictures: [picture("logo")] }))
+  expect root.headers.param_strict("Content-Type", "type") == "text/html"
+
+  logo = root.parts[1]
+  expect logo.headers.get_text("Content-ID") == "<logo>"
+  expect logo.headers.get_text("Content-Disposition") == "inline"
+  expect logo.decoded_body_strict() == picture("logo").bytes
+}
+
+test "a picture's id has to be its own, and can't start a header" {
+  id = each("", "a b", "<a>", "é", "=?utf-8?q?a?=", "a>\r\nBcc: <eve@x.test", "a".repeat(996))
+  expect composed(Draft { ..blank(), pictures: [picture(id)] }) fails :invalid_picture_id(_)
+
+  pictures = ["a", "b@x.test", "a"].map(picture)
+  expect composed(Draft { ..blank(), pictures }) fails :repeated_picture_id("a")
+}
+
+test "no boundary occurs in a part, even in a file's name or a picture's id" {
+  guess = "=_{each("mixed", "alternative", "related")}_{token}"
+  pictures: List<Picture> = [Picture { ..picture(guess + "0"), file_name: guess + "1" }]
+  attachments: List<Attachment> = [Attachment { file_name: guess + "2", bytes: [] }]
+  message = composed(Draft { ..blank(), text: guess, html: "--{guess}3", pictures, attachments })
+
+  mixed = parsed(message)
+  alternative = mixed.parts[0]
+  for multipart in [mixed, alternative, alternative.parts[1]] {
+    boundary = multipart.headers.param_strict("Content-Type", "boundary") else panic("no boundary")
+
+    // It comes before each of the two parts, and after the last.
+    expect multipart.parts.size == 2 and multipart.body.find_all_bytes(boundary).size == 3
+  }
 }
