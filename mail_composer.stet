@@ -30,6 +30,10 @@ pub data Attachment {
   media_type: Text = "application/octet-stream",
 }
 
+// A header of the application's own, such as In-Reply-To or List-Unsubscribe. An ASCII value is
+// written as it is, with one space between its words. Any other is encoded, as a subject is.
+pub data Header { name: Text, value: Text }
+
 // What to send. `text` and `html` are two versions of the same body, and one that's empty is left
 // out. Their lines may end in LF, CR LF or CR.
 pub data Draft {
@@ -43,6 +47,7 @@ pub data Draft {
   html: Text = "",
   pictures: List<Picture> = [],
   attachments: List<Attachment> = [],
+  headers: List<Header> = [],
 }
 
 // - `text`: the whole message, in ASCII lines that end in CR LF. SMTP's dots aren't doubled.
@@ -59,6 +64,7 @@ pub type Problem =
   | invalid_media_type(Text)
   | invalid_picture_id(Text)
   | repeated_picture_id(Text)
+  | invalid_header(Text)
   | too_few_random_bytes
   | time_out_of_range
 
@@ -71,6 +77,7 @@ Problem is Shown {
       :invalid_media_type(text) => "{shown(text)} isn't a media type, such as image/png"
       :invalid_picture_id(id) => "{shown(id)} can't be a picture's id"
       :repeated_picture_id(id) => "two pictures have the id {shown(id)}"
+      :invalid_header(name) => "the header {shown(name)} is reserved, malformed or too long to fold"
       :too_few_random_bytes => "a message needs {random_size} random bytes"
       :time_out_of_range => "a message's date has to be in the years 1900 to 9999"
     }

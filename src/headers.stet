@@ -1,10 +1,16 @@
 // The fields that say who a message is from and to, and what it's about.
 import time
-import ../mail_composer { Draft, Mailbox, Problem }
+import ../mail_composer { Draft, Header, Mailbox, Problem }
 import ./address { Address }
 import ./date { date_words }
-import ./field { Field, Word }
+import ./field { Field, Word, is_field_name }
 import ./wording
+
+// An application's own headers can't repeat the composer's, or show a blind copy.
+const reserved_names: List<Text> = [
+  "date", "from", "reply-to", "to", "cc", "bcc", "resent-bcc", "subject", "message-id",
+  "mime-version", "content-type", "content-transfer-encoding", "content-disposition", "content-id",
+]
 
 // `draft.bcc` must never be read here.
 pub fn message_fields(draft: Draft, id: Word, now: Moment, utc_offset: time.Offset) -> List<Field>
@@ -26,6 +32,8 @@ pub fn message_fields(draft: Draft, id: Word, now: Moment, utc_offset: time.Offs
   }
 
   fields.push(Field("Message-ID", [id]))
+  for header in draft.headers { fields.push(extra_field(header)) }
+
   fields.push(Field("MIME-Version", ["1.0"]))
   fields
 }
@@ -52,5 +60,15 @@ fn mailbox_field(name: Word, mailboxes: [Mailbox]) -> Field fails Problem {
     words.push(if mailbox.name.is_empty() { "{address}{comma}" } else { "<{address}>{comma}" })
   }
 
+  Field(name, words)
+}
+
+fn extra_field(header: Header) -> Field fails Problem {
+  is_allowed = is_field_name(header.name) and not reserved_names.has(header.name.lower_ascii())
+  if not is_allowed { fail :invalid_header(header.name) }
+
+  refuse_controls(header.value)
+  name = Word.of(header.name) else fail :invalid_header(header.name)
+  words = wording.verbatim(header.value) else fail :invalid_header(header.name)
   Field(name, words)
 }

@@ -1,4 +1,4 @@
-import mail_composer { Draft, Mailbox, Problem, compose }
+import mail_composer { Draft, Header, Mailbox, Message, Picture, Problem, compose }
 import extra/mime
 import ./helpers { blank, composed, field_names, now, parsed, random, token }
 
@@ -80,6 +80,35 @@ test "a line break in a subject or a name is refused" {
   role = each(Role.from, :reply_to, :to, :cc)
   expect composed(Draft { ..blank(), subject: value }) fails :control_character(_)
   expect composed(with_mailbox(role, Mailbox("a@x.test", value))) fails :control_character(_)
+}
+
+fn with_header(name: Str, value: Str) -> Message {
+  composed(Draft { ..blank(), headers: [Header { name, value }] })
+}
+
+test "an application's own header is encoded only if it isn't ASCII" {
+  link = "<https://example.com/stop?{"x".repeat(200)}=?>"
+  expect with_header("List-Unsubscribe", link).text.contains("\r\nList-Unsubscribe:\r\n {link}\r\n")
+  expect with_header("References", " <a@b> \t<c@d>").text
+    .contains("\r\nReferences: <a@b> <c@d>\r\n")
+  expect parsed(with_header("X-Shop", "Le Café")).headers.get_text("X-Shop") == "Le Café"
+}
+
+test "an application's own header can't be one that the composer writes, or a Bcc" {
+  mailboxes = blank().to
+  pictures: List<Picture> = [Picture { id: "a", media_type: "image/png", bytes: [] }]
+  full = composed(Draft { ..blank(), reply_to: mailboxes, cc: mailboxes, subject: "Hi", pictures })
+  for name in "{field_names(parsed(full))} Bcc BCC Resent-Bcc".words() {
+    expect with_header(name, "eve@x.test") fails :invalid_header(_)
+  }
+}
+
+test "an application's own header can't start another, or overflow a line" {
+  name = each("", " X", "Bcc ", "Bcc:X", "X\r\nBcc", "É", "X".repeat(998))
+  expect with_header(name, "a") fails :invalid_header(_)
+  expect with_header("X", "a\r\nBcc: eve@x.test") fails :control_character(_)
+  expect with_header("X", "a".repeat(998)) fails :invalid_header("X")
+  expect with_header("X".repeat(997), "a".repeat(997)) succeeds
 }
 
 test "a problem is shown on one line" {
