@@ -8,8 +8,10 @@ pub module
 
 import codec
 import time
+import ./src/address { Address }
 import ./src/headers
 import ./src/layout
+import ./src/visible { Visible }
 
 // How many random bytes `compose` needs.
 pub const random_size = 16
@@ -93,23 +95,54 @@ fn shown(value: Str) -> Text { "\"{codec.escape_bytes(value)}\"" }
 // messages for one. They're shown in the message, so don't use them for anything secret.
 pub fn compose(draft: Draft, now: Moment, random: [u8], utc_offset: time.Offset = 0) -> Message
     fails Problem {
-  if random.size < random_size { fail :too_few_random_bytes }
+  claim if succeeds {
+    lists_each_once(result.recipients, draft.to + draft.cc + draft.bcc)
+  }
 
-  token = codec.hex(random[..random_size])
-  sender = headers.address_of(draft.from)
-  id = headers.message_id(token, sender)
+  claim if succeeds {
+    (result.text, result.id) == text_and_id(Visible.of(draft), now, random, utc_offset)
+  }
+
   recipients = delivery_list(draft.to + draft.cc + draft.bcc)
   if recipients.is_empty() { fail :no_recipients }
 
+  (text, id) = text_and_id(Visible.of(draft), now, random, utc_offset)
+  Message { text, id, sender: headers.address_of(draft.from).text, recipients }
+}
+
+fn text_and_id(draft: Visible, now: Moment, random: [u8], utc_offset: time.Offset) -> (Text, Text)
+    fails Problem {
+  if random.size < random_size { fail :too_few_random_bytes }
+
+  token = codec.hex(random[..random_size])
+  id = headers.message_id(token, headers.address_of(draft.from))
   fields = headers.message_fields(draft, id, now, utc_offset)
-  text = layout.content_of(draft, token).written_after(fields)
-  Message { text, id, sender: sender.text, recipients }
+  (layout.content_of(draft, token).written_after(fields), id)
 }
 
 // Lists each address once, in the order that they first appear.
 fn delivery_list(mailboxes: [Mailbox]) -> List<Text> fails Problem {
+  claim if succeeds { lists_each_once(result, mailboxes) }
+
   var addresses = Set<Text>()
-  for mailbox in mailboxes { addresses.add(headers.address_of(mailbox).text) }
+  for at, mailbox in mailboxes {
+    invariant lists_each_once(addresses.keys(), mailboxes[..at])
+
+    addresses.add(headers.address_of(mailbox).text)
+  }
 
   addresses.keys()
+}
+
+// True if `recipients` has the address of each mailbox once, and has no other.
+spec fn lists_each_once(recipients: [Text], mailboxes: [Mailbox]) -> Bool {
+  (every mailbox in mailboxes {
+    Address.parse(mailbox.address) is some(address) and recipients.has(address.text)
+  })
+    and (every recipient in recipients {
+      any mailbox in mailboxes {
+        Address.parse(mailbox.address) is some(address) and address.text == recipient
+      }
+    })
+    and recipients.all_distinct(recipient => recipient)
 }

@@ -1,9 +1,10 @@
 // The fields that say who a message is from and to, and what it's about.
 import time
-import ../mail_composer { Draft, Header, Mailbox, Problem }
+import ../mail_composer { Header, Mailbox, Problem }
 import ./address { Address }
 import ./date { date_words }
 import ./field { Field, Word, is_field_name }
+import ./visible { Visible }
 import ./wording
 
 // An application's own headers can't repeat the composer's, or show a blind copy.
@@ -12,8 +13,7 @@ const reserved_names: List<Text> = [
   "mime-version", "content-type", "content-transfer-encoding", "content-disposition", "content-id",
 ]
 
-// `draft.bcc` must never be read here.
-pub fn message_fields(draft: Draft, id: Word, now: Moment, utc_offset: time.Offset) -> List<Field>
+pub fn message_fields(draft: Visible, id: Word, now: Moment, utc_offset: time.Offset) -> List<Field>
     fails Problem {
   date = date_words(now, utc_offset) else fail :time_out_of_range
   var fields: List<Field> = [Field("Date", date), mailbox_field("From", [draft.from])]

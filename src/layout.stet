@@ -8,17 +8,18 @@
 //         the HTML
 //         each picture
 //     each attachment
-import ../mail_composer { Attachment, Draft, Picture, Problem }
+import ../mail_composer { Attachment, Picture, Problem }
 import ./entity { Entity }
 import ./field { Field, Word }
 import ./headers { refuse_controls }
 import ./parameters { Disposition, MediaType, disposition_words }
+import ./visible { Visible }
 
 // The characters of an RFC 5322 msg-id. Its @ is optional here, as it is in every mail program.
 const id_chars = ascii_set_where(c => '!' <= c <= '~' and not `()<>[]:;,\"`.has(c))
 
 // `token` is the random text that each boundary includes.
-pub fn content_of(draft: Draft, token: Str) -> Entity fails Problem {
+pub fn content_of(draft: Visible, token: Str) -> Entity fails Problem {
   has_text = not draft.text.is_empty()
   has_html = not draft.html.is_empty()
   part_count = Int(has_text) + Int(has_html) + draft.pictures.size + draft.attachments.size
