@@ -37,3 +37,8 @@ test "anything but one bare address is refused" {
   )
   expect spelling(given) is none
 }
+
+test "an address has to fit in SMTP's 254 bytes once its domain is ASCII" {
+  expect spelling("{"a".repeat(64)}@{"é.".repeat(23)}test") is not none
+  expect spelling("{"a".repeat(64)}@{"é.".repeat(24)}test") is none
+}
