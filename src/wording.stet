@@ -63,10 +63,14 @@ fn plain_words(text: Str, max_size: Int) -> List<Word>? {
 
 // Uses the Q encoding, which leaves Latin letters readable, unless base64 is shorter.
 fn encoded_words(text: Str) -> List<Word> {
+  claim terminates
+
   is_q = text.bytes.sum(q_size) <= text.size.ceil_div(3) * 4
 
   var words = List<Word>(), rest = text
   while not rest.is_empty() {
+    decreases rest.size
+
     // A reader may decode each word by itself, so a character is never split between two.
     piece = rest.first_bytes(if is_q { q_capacity(rest) } else { max_payload_size / 4 * 3 })
     payload = if is_q { "q?{q_encoded(piece)}" } else { "b?{codec.base64(piece)}" }
@@ -79,8 +83,13 @@ fn encoded_words(text: Str) -> List<Word> {
 
 // How many of the first bytes fit in one Q-encoded word.
 fn q_capacity(bytes: [u8]) -> Size {
+  // Any one character fits.
+  claim result >= min(bytes.size, 4)
+
   var used = 0
   for count, b in bytes {
+    invariant used <= 3 * count
+
     used += q_size(b)
     if used > max_payload_size { return count }
   }
