@@ -20,3 +20,17 @@
 - Domains are written in lower case. Two addresses that differ in case before the @ are two recipients.
 - A blind copy's name is ignored, so it's never refused.
 - An empty subject writes no Subject header.
+- A draft with no content at all is an empty plain text message.
+- A lone CR in a body is a line break. No line break is added to the end of a body.
+- A tab is the only control character that a subject, a name, a file's name or a header may have.
+- An address can't have a quoted local part, a % or a !, which can route mail to another domain. One
+  with stray dots before the @, such as a..b@docomo.ne.jp, is put in quotes, in the delivery list too.
+- A picture's id needs no @, and has to differ from the others. The HTML isn't searched for `cid:`
+  links, so a picture that it doesn't show is still sent.
+- A file's name is sent as it's given, even if it has a slash. An empty one is left out.
+- A file's media type and charset are never guessed. A parameter's value can't have a semicolon or a
+  backslash.
+- An application's own header can't be Bcc, Resent-Bcc or one that the composer writes.
+- A line over 76 characters is written only for an attached message, or for a word that can't be
+  folded, such as a long address or link. A word that can't fit in 998 is refused.
+- The date has to be in the years 1900 to 9999. Random bytes after the first 16 are ignored.
