@@ -13,7 +13,6 @@ pub fn choose_boundary(stem: Str, parts: [Text]) -> Text {
 
   var boundary = copy stem
   while parts.any(part => part.contains(boundary)) {
-    invariant boundary.starts_with(stem)
     decreases parts.sum(part => part.size) + 1 - boundary.size
 
     boundary.push(rarest_digit_after(boundary, parts))

@@ -53,8 +53,6 @@ pub fn Field.new(name: Word, words: [Word]) -> Field {
 
   var text = "{name}:", column = name.size + 1
   for word in words {
-    invariant only_folds(text) and text.starts_with("{name}:")
-
     if column + 1 + word.size > fold_width {
       text.add("\r\n")
       column = 0

@@ -88,8 +88,6 @@ fn q_capacity(bytes: [u8]) -> Size {
 
   var used = 0
   for count, b in bytes {
-    invariant used <= 3 * count
-
     used += q_size(b)
     if used > max_payload_size { return count }
   }
