@@ -30,6 +30,9 @@ test "anything but one bare address is refused" {
     "ann(bo)@x.test",
     "ann@x.test\r\nBcc: bo@x.test",
     "=?utf-8?q?bo?=@x.test",
+    "bo%y.test@x.test",
+    "y.test!bo@x.test",
+    `"bo"@x.test`,
     "{"a".repeat(65)}@x.test",
     "ann@{"é.".repeat(60)}test",
     "ann@x.test，bo.test",

@@ -46,6 +46,29 @@ test "a message with only blind copies names nobody" {
   expect message.recipients == ["bo@x.test"] and not message.text.contains("bo@")
 }
 
+test "a message with a Cc and no To has no To field" {
+  root = parsed(composed(Draft { ..blank(), to: [], cc: [Mailbox("cy@x.test")] }))
+  expect root.headers.get_text("Cc") == "cy@x.test" and root.headers.get("To") is none
+}
+
+test "the sender is spelled as it is in the From field and the id" {
+  message = composed(Draft { ..blank(), from: Mailbox("Jan..B@Müller.DE") })
+  expect message.sender == `"Jan..B"@xn--mller-kva.de`
+  expect parsed(message).headers.get_text("From") == message.sender
+  expect message.id == "<{token}@xn--mller-kva.de>"
+}
+
+test "random bytes after the first 16 are ignored" {
+  draft = Draft { ..blank(), text: "a", html: "b" }
+  longer = concat([random, List.filled(each(1, 16, 1000), u8(255))])
+  expect compose(draft, now(), longer) == composed(draft)
+}
+
+test "a subject keeps its spaces, and isn't decoded if it looks encoded" {
+  subject = each("a  b", " a", "a ", " ", "a\tb", "=?utf-8?q?x?=", "x".repeat(1000))
+  expect parsed(composed(Draft { ..blank(), subject })).headers.get_text("Subject") == subject
+}
+
 test "an address is delivered to once, however its domain is spelled" {
   cc = ["ann@X.TEST", "Ann@x.test", "jan@müller.de"].map(address => Mailbox(address))
   message = composed(Draft { ..blank(), cc, bcc: [Mailbox("jan@xn--mller-kva.de")] })
@@ -75,6 +98,15 @@ test "a bad address is refused wherever it is" {
   expect composed(with_mailbox(each(Role.all), mailbox)) fails :invalid_address(_)
 }
 
+test "an address that could route mail to another domain is refused wherever it is" {
+  address = each("eve%evil.test@x.test", "evil.test!eve@x.test", `"eve@evil.test"@x.test`)
+  expect composed(with_mailbox(each(Role.all), Mailbox(address))) fails :invalid_address(address)
+}
+
+test "a blind copy's name is never refused" {
+  expect composed(with_mailbox(:bcc, Mailbox("bo@x.test", "Bo\r\n"))).recipients.has("bo@x.test")
+}
+
 test "a line break in a subject or a name is refused" {
   value = "Hi{each("\r\n", "\n", "\r", "\u{0}", "\u{85}")}Bcc: eve@x.test"
   role = each(Role.from, :reply_to, :to, :cc)
@@ -84,6 +116,17 @@ test "a line break in a subject or a name is refused" {
 
 fn with_header(name: Str, value: Str) -> Message {
   composed(Draft { ..blank(), headers: [Header { name, value }] })
+}
+
+test "all of an application's own headers are written, in order, even if a name repeats" {
+  headers: List<Header> = [
+    Header { name: "X-Tag", value: "b" },
+    Header { name: "in-reply-to", value: "<1@x.test>" },
+    Header { name: "X-Tag", value: "a" },
+    Header { name: "X-Empty", value: "" },
+  ]
+  expect composed(Draft { ..blank(), headers }).text
+    .contains("\r\nX-Tag: b\r\nin-reply-to: <1@x.test>\r\nX-Tag: a\r\nX-Empty:\r\n")
 }
 
 test "an application's own header is encoded only if it isn't ASCII" {
@@ -109,6 +152,19 @@ test "an application's own header can't start another, or overflow a line" {
   expect with_header("X", "a\r\nBcc: eve@x.test") fails :control_character(_)
   expect with_header("X", "a".repeat(998)) fails :invalid_header("X")
   expect with_header("X".repeat(997), "a".repeat(997)) succeeds
+}
+
+fn explained(problem: Problem) -> Text { "{problem}" }
+
+test explained {
+  :no_recipients              => "the message has no recipients"
+  :control_character("a\n")   => `"a\n" has a line break or another control character`
+  :invalid_media_type("a\n")  => `"a\n" isn't a media type, such as image/png`
+  :invalid_picture_id("a\n")  => `"a\n" can't be a picture's id`
+  :repeated_picture_id("a\n") => `two pictures have the id "a\n"`
+  :invalid_header("a\n")      => `the header "a\n" is reserved, malformed or too long to fold`
+  :too_few_random_bytes       => "a message needs 16 random bytes"
+  :time_out_of_range          => "a message's date has to be in the years 1900 to 9999"
 }
 
 test "a problem is shown on one line" {
