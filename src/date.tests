@@ -12,6 +12,15 @@ test written {
   "9999-12-31T23:59:59Z", 1     => none
 }
 
+test "every weekday and month has its name" {
+  days = List.filled_by(7, n => written("2027-02-0{n + 1}T00:00:00Z", 0) else "")
+  expect days.map(date => date.first_bytes(3)).join(" ") == "Mon Tue Wed Thu Fri Sat Sun"
+
+  months = List.filled_by(12, n => written("2027-{(n + 1).zero_pad(2)}-01T00:00:00Z", 0) else "")
+  expect months.map(date => date[8..11]).join(" ")
+    == "Jan Feb Mar Apr May Jun Jul Aug Sep Oct Nov Dec"
+}
+
 test "any time is written or refused" (now: Moment, offset: time.Offset) {
   if date_words(now, offset) is some(words) { expect words.join(" ").size == 31 }
 }

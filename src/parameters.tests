@@ -54,3 +54,10 @@ test "a file's name reads back, from short lines" (piece: Text, count: u8) {
   expect text.lines().all(line => line.size <= 76)
   expect mime.Headers.parse(text).param_strict("Content-Disposition", "filename") == name
 }
+
+test "a subtype or a bare value can have any of RFC 2045's token characters, and no other" {
+  token = "a{Char(u8(each(0..128)))}b"
+  is_allowed = token[1].is_letter() or token[1].is_digit() or "!#$%&'*+-.^_`\{|}~".has(token[1])
+  expect (rewritten("x/{token}") is not none) == is_allowed
+  expect (rewritten("x/y; z={token}") is not none) == is_allowed
+}

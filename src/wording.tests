@@ -54,3 +54,16 @@ test "any text reads back as it was written" (pieces: List<Text>) {
     expect words.join(" ") == subject
   }
 }
+
+test "a name is quoted for each of RFC 5322's special characters, and no other" {
+  name = "a{Char(u8(each(0x21..0x7f)))}b"
+  expect phrase(name)[0].starts_with(`"`) == `()<>[]:;@\,."`.has(name[1])
+}
+
+test "a Q-encoded word has only the characters that RFC 2047 allows in a name" {
+  name = "é{Char(u8(each(0x20..0x7f)))}{"a".repeat(20)}"
+  [word] = phrase(name) else panic("it fits in one word")
+  payload = word.strip_prefix("=?utf-8?q?")?.strip_suffix("?=") else panic("Q is shorter")
+  expect payload.bytes.all(b => b.is_letter() or b.is_digit() or "!*+-/=_".has(b))
+  expect mime.decode_header_text(word) == name
+}

@@ -10,6 +10,7 @@ type Place =
   | picture_id
   | media_type
   | file_name
+  | picture_name
   | header_value
 
 // A draft that uses every feature, with `value` in one of its places.
@@ -28,6 +29,7 @@ fn draft_with(place: Place?, value: Str) -> Draft {
       :picture_id => picture.id = value
       :media_type => attachment.media_type = "text/csv; a=\"{value}\""
       :file_name => attachment.file_name = value
+      :picture_name => picture.file_name = value
       :header_value => header.value = value
     }
   }
@@ -66,4 +68,15 @@ test "any value is refused, or leaves the message's fields and parts as they wer
 
 test "a harmless value is accepted in every place" {
   expect skeleton(draft_with(each(Place.all), "b")) == skeleton(draft_with(none, ""))
+}
+
+test "every control character but a tab is refused in a header's text" {
+  place = each(Place.name, :subject, :file_name, :picture_name, :header_value)
+  code = u8(each(0..=0xa0))
+  draft = draft_with(place, "a{Char(code)}b")
+  if code != 9 and (code < 0x20 or 0x7f <= code <= 0x9f) {
+    expect composed(draft) fails :control_character(_)
+  } else {
+    expect composed(draft) succeeds
+  }
 }

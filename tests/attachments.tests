@@ -26,6 +26,8 @@ test "an attachment follows the body" {
   message = with_files([file("a,b\n", "text/csv;charset=utf-8")])
   expect message.text.ends_with(expected.replace("\n", "\r\n"))
   expect outline(parsed(message)) == "mixed(text/plain text/csv)"
+  expect parsed(message).headers.get_text("Content-Type")
+    == "multipart/mixed; boundary=\"=_mixed_{token}\""
 }
 
 test "an attachment by itself needs no multipart" {
@@ -56,6 +58,20 @@ test "a message is attached as it is, even if it was composed with the same rand
   expect outline(root) == "mixed(text/plain message/rfc822)"
   expect root.parts[1].body == inner.bytes
   expect root.headers.param_strict("Content-Type", "boundary") == "=_mixed_{token}0"
+}
+
+test "an attached message keeps its name, its folds and its longest lines" {
+  inner = "A: b\r\n\tc \r\n\r\n{"d".repeat(998)}\r\n"
+  found = parsed(with_files([file(inner, "message/rfc822")])).parts[1]
+  expect found.headers.content_type() == "message/rfc822" and found.body == inner.bytes
+  expect found.headers.get_text("Content-Transfer-Encoding") == "7bit"
+  expect found.headers.file_name() == "a b"
+}
+
+test "any other type that holds parts goes as plain bytes" {
+  media_type = each("message/global", "message/delivery-status", "multipart/signed")
+  root = parsed(with_files([file("A: b\r\n\r\n", media_type)]))
+  expect outline(root) == "mixed(text/plain application/octet-stream)"
 }
 
 test "a message that a server couldn't carry as it is goes as plain bytes" {

@@ -146,6 +146,12 @@ test "an application's own header can't be one that the composer writes, or a Bc
   }
 }
 
+test "an application's own header can have any other name that RFC 5322 allows" {
+  every_character = List.filled_by(94, n => "{Char(u8(33 + n))}").join("").replace(":", "")
+  name = each("Sender", "Resent-To", "Content-Language", every_character)
+  expect parsed(with_header(name, "a")).headers.get_text(name) == "a"
+}
+
 test "an application's own header can't start another, or overflow a line" {
   name = each("", " X", "Bcc ", "Bcc:X", "X\r\nBcc", "É", "X".repeat(998))
   expect with_header(name, "a") fails :invalid_header(_)

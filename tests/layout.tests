@@ -84,6 +84,21 @@ test "a picture's id has to be its own, and can't start a header" {
   expect composed(Draft { ..blank(), pictures }) fails :repeated_picture_id("a")
 }
 
+test "a picture's id can have any character of an RFC 5322 id, and no other" {
+  id = "a{Char(u8(each(0..128)))}b"
+  draft = Draft { ..blank(), pictures: [picture(id)] }
+  if id[1].is_letter() or id[1].is_digit() or "!#$%&'*+-/=?^_`\{|}~.@".has(id[1]) {
+    expect parsed(composed(draft)).headers.get_text("Content-ID") == "<{id}>"
+  } else {
+    expect composed(draft) fails :invalid_picture_id(id)
+  }
+}
+
+test "a picture's media type has to be valid" {
+  pictures: List<Picture> = [Picture { ..picture("a"), media_type: "png" }]
+  expect composed(Draft { ..blank(), html: each("", "<p>"), pictures }) fails :invalid_media_type(_)
+}
+
 test "no boundary occurs in a part, even in a file's name or a picture's id" {
   guess = "=_{each("mixed", "alternative", "related")}_{token}"
   pictures: List<Picture> = [Picture { ..picture(guess + "0"), file_name: guess + "1" }]
