@@ -12,6 +12,7 @@ import ./src/address { Address }
 import ./src/headers
 import ./src/layout
 import ./src/visible { Visible }
+import ./src/wire
 
 // How many random bytes `compose` needs.
 pub const random_size = 16
@@ -99,6 +100,9 @@ pub fn compose(draft: Draft, now: Moment, random: [u8], utc_offset: time.Offset 
     lists_each_once(result.recipients, draft.to + draft.cc + draft.bcc)
   }
 
+  // Any mail server can carry the message.
+  claim if succeeds { wire.is_lines(result.text) }
+
   claim if succeeds {
     (result.text, result.id) == text_and_id(Visible.of(draft), now, random, utc_offset)
   }
@@ -112,6 +116,8 @@ pub fn compose(draft: Draft, now: Moment, random: [u8], utc_offset: time.Offset 
 
 fn text_and_id(draft: Visible, now: Moment, random: [u8], utc_offset: time.Offset) -> (Text, Text)
     fails Problem {
+  claim if succeeds { wire.is_lines(result.0) }
+
   if random.size < random_size { fail :too_few_random_bytes }
 
   token = codec.hex(random[..random_size])

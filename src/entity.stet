@@ -3,19 +3,28 @@ import ./boundary { choose_boundary }
 import ./field { Field, Word }
 import ./parameters { MediaType }
 import ./transfer { Encoded }
+import ./wire { fits_on_line, is_lines }
 
 // The fields that describe some content, and that content as it's sent.
 pub type Entity { fields: List<Field>, body: Text }
+  claim is_lines(@body + "\r\n")
+
+// True if the entity can end a message, since its last line has a line break.
+pub spec fn Entity.is_finished(self) -> Bool { is_lines(@body) }
 
 pub fn Entity.of_text(media_type: Word, text: Str, ends_message: Bool) -> Entity {
+  claim if ends_message { result.is_finished() }
+
   Entity.leaf(["{media_type};", "charset=utf-8"], transfer.encode_text(text, ends_message), [])
 }
 
 // `labels` are the fields that name the file.
 pub fn Entity.of_file(media_type: MediaType, bytes: [u8], labels: [Field]) -> Entity {
   claim transfer.decodes_to(result.body, bytes) or result.body == bytes
+  claim result.is_finished()
 
   if media_type.essence == "message/rfc822" and transfer.unencoded_message(bytes) is some(content) {
+    proof wire.one_more_line(content.text, "")
     return Entity.leaf(media_type.words, content, labels)
   }
 
@@ -27,10 +36,14 @@ pub fn Entity.of_file(media_type: MediaType, bytes: [u8], labels: [Field]) -> En
     media_type.words
   }
 
-  Entity.leaf(content_type, transfer.encode_file(bytes), labels)
+  content = transfer.encode_file(bytes)
+  proof wire.one_more_line(content.text, "")
+  Entity.leaf(content_type, content, labels)
 }
 
 fn Entity.leaf(content_type: [Word], take content: Encoded, labels: [Field]) -> Entity {
+  proved require is_lines(content.text + "\r\n")
+
   fields: List<Field> = [
     Field("Content-Type", content_type),
     Field("Content-Transfer-Encoding", [content.encoding.label]),
@@ -43,6 +56,7 @@ pub type Multipart = mixed | alternative | related
 // Joins entities into a multipart, or returns the entity itself if there's only one.
 pub fn Entity.group(kind: Multipart, take entities: List<Entity>, token: Str) -> Entity {
   require not entities.is_empty()
+  claim if (old entities).size > 1 or (old entities)[0].is_finished() { result.is_finished() }
 
   if entities.size == 1 { return entities.remove(0) }
 
@@ -62,19 +76,43 @@ pub fn Entity.group(kind: Multipart, take entities: List<Entity>, token: Str) ->
 // The line break after each part belongs to the next boundary line, and not to the part.
 fn multipart_body(parts: [Text], boundary: Str) -> Text {
   proved require every part in parts { not part.contains(boundary) }
+  proved require every part in parts { is_lines(part + "\r\n") }
+  proved require fits_on_line("--" + boundary + "--")
+  claim is_lines(result) and is_lines(result + "\r\n")
 
   var out = ""
-  for part in parts { out.add("--{boundary}\r\n{part}\r\n") }
+  proof wire.no_lines()
+  for part in parts {
+    invariant is_lines(out)
 
+    proof wire.one_more_line(out, "--" + boundary)
+    proof wire.lines_join(out + "--" + boundary + "\r\n", part + "\r\n")
+    out.add("--{boundary}\r\n{part}\r\n")
+  }
+
+  proof wire.one_more_line(out, "--" + boundary + "--")
   out.add("--{boundary}--\r\n")
+  proof wire.one_more_line(out, "")
   out
 }
 
 // Writes the entity, with `outer_fields` before its own.
 pub fn Entity.written_after(self, outer_fields: [Field]) -> Text {
-  var out = ""
-  for field in outer_fields + @fields { out.add(field.text) }
+  claim is_lines(result + "\r\n")
+  claim if @is_finished() { is_lines(result) }
 
+  var out = ""
+  proof wire.no_lines()
+  for field in outer_fields + @fields {
+    invariant is_lines(out)
+
+    proof wire.lines_join(out, field.text)
+    out.add(field.text)
+  }
+
+  proof wire.one_more_line(out, "")
+  proof wire.lines_join(out + "\r\n", @body + "\r\n")
+  proof if @is_finished() { wire.lines_join(out + "\r\n", @body) }
   out.add("\r\n")
   out.add(@body)
   out

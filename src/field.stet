@@ -1,5 +1,6 @@
 // Header fields. Every header line in a message is written here, from words that can't hold a line
 // break, so no supplied value can start a header of its own.
+import ./wire { is_lines }
 
 // RFC 5322 asks for lines of 78 characters, and RFC 2047 allows 76 if they hold an encoded word.
 pub const fold_width = 76
@@ -25,6 +26,7 @@ pub fn is_field_name(name: [u8]) -> Bool {
 // One whole field, with its last CR LF.
 pub type Field { pub readonly text: Text }
   claim is_one_field(@text)
+  claim is_lines(@text)
 
 // A reader starts a new field, or the body, at any line that doesn't begin with a space. Some also
 // break lines at a lone CR or LF, or end the header at a line that has only spaces.
@@ -52,15 +54,21 @@ pub fn Field.new(name: Word, words: [Word]) -> Field {
   claim result.text.starts_with("{name}:")
 
   var text = "{name}:", column = name.size + 1
+  proof wire.no_lines()
   for word in words {
+    invariant wire.has_open_line(text, column)
+
     if column + 1 + word.size > fold_width {
+      proof wire.close_line(text, column, "")
       text.add("\r\n")
       column = 0
     }
 
+    proof wire.grow_line(text, column, " " + word)
     text.add(" {word}")
     column += 1 + word.size
   }
 
+  proof wire.close_line(text, column, "")
   Field { text: text + "\r\n" }
 }

@@ -20,6 +20,8 @@ const id_chars = ascii_set_where(c => '!' <= c <= '~' and not `()<>[]:;,\"`.has(
 
 // `token` is the random text that each boundary includes.
 pub fn content_of(draft: Visible, token: Str) -> Entity fails Problem {
+  claim if succeeds { result.is_finished() }
+
   has_text = not draft.text.is_empty()
   has_html = not draft.html.is_empty()
   part_count = Int(has_text) + Int(has_html) + draft.pictures.size + draft.attachments.size
@@ -43,12 +45,22 @@ pub fn content_of(draft: Visible, token: Str) -> Entity fails Problem {
 
   // With no HTML to place them, pictures are shown after the text.
   if not has_html { mixed.append(picture_entities(draft.pictures)) }
-  for attachment in draft.attachments { mixed.push(attachment_entity(attachment)) }
+  spec before = mixed
+  for at, attachment in draft.attachments {
+    invariant mixed.size == before.size + at and identical(mixed[..before.size], before)
+    invariant every one in mixed[before.size..] { one.is_finished() }
+
+    mixed.push(attachment_entity(attachment))
+  }
 
   Entity.group(:mixed, mixed, token)
 }
 
 fn picture_entities(pictures: [Picture]) -> List<Entity> fails Problem {
+  claim if succeeds {
+    result.size == pictures.size and result.all(entity => entity.is_finished())
+  }
+
   var entities = List<Entity>(), ids = Set<Text>()
   for picture in pictures {
     id = content_id(picture.id) else fail :invalid_picture_id(picture.id)
@@ -68,6 +80,8 @@ fn content_id(id: Str) -> Word? {
 }
 
 fn attachment_entity(attachment: Attachment) -> Entity fails Problem {
+  claim if succeeds { result.is_finished() }
+
   labels = [disposition_field(:attachment, attachment.file_name)]
   Entity.of_file(media_type_of(attachment.media_type), attachment.bytes, labels)
 }

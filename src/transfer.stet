@@ -1,6 +1,7 @@
 // Transfer encodings, which turn a part's content into short lines of ASCII.
 import codec
 import ./field { is_field_name, max_line_size }
+import ./wire { is_lines }
 
 // RFC 2045's limit for a line of base64 or quoted-printable. Text with longer lines is encoded too,
 // so that no relay has a reason to wrap it.
@@ -20,9 +21,13 @@ pub data Encoded { encoding: Encoding, text: Text }
 // A message has to end with a line break. So if this text `ends_message` and lacks one, it's
 // encoded, which adds a line break that the reader doesn't see.
 pub fn encode_text(given: Str, ends_message: Bool) -> Encoded {
+  claim is_lines(result.text + "\r\n")
+  claim if ends_message { is_lines(result.text) }
+
   text = with_crlf(given)
   is_unfinished = ends_message and not text.is_empty() and not text.ends_with("\r\n")
   if not is_unfinished and text.split_text("\r\n").all(is_safe_line) {
+    proof wire.split_lines(text)
     return Encoded { encoding: :seven_bit, text }
   }
 
@@ -38,6 +43,7 @@ pub fn encode_text(given: Str, ends_message: Bool) -> Encoded {
 // anything else.
 pub fn encode_file(bytes: [u8]) -> Encoded {
   claim result.encoding == :base64 and decodes_to(result.text, bytes)
+  claim is_lines(result.text)
 
   Encoded { encoding: :base64, text: base64_lines(bytes) }
 }
@@ -52,12 +58,14 @@ pub spec fn decodes_to(text: [u8], bytes: [u8]) -> Bool {
 // it.
 pub fn unencoded_message(bytes: [u8]) -> Encoded? {
   claim if result is some(content) { content.encoding == :seven_bit and content.text == bytes }
+  claim if result is some(content) { is_lines(content.text) }
 
   text = try bytes.utf8()
   lines = text.split_text("\r\n")
   is_safe = lines.all(line => line.size <= max_line_size and is_printable(line))
   if not (is_safe and text.ends_with("\r\n") and starts_with_header(lines)) { return none }
 
+  proof wire.split_lines(text)
   Encoded { encoding: :seven_bit, text }
 }
 
@@ -93,9 +101,14 @@ fn is_visible(b: u8) -> Bool { '!' <= b <= '~' }
 
 // Encodes text whose lines end in CR LF. If its last line doesn't, that gets a soft line break.
 fn quoted_printable(text: Str) -> Text {
+  claim is_lines(result)
+
   var out = ""
   lines = text.split_text("\r\n")
+  proof wire.no_lines()
   for index, line in lines {
+    invariant is_lines(out)
+
     add_printable_line(edit out, line)
     if index < lines.size - 1 { out.add("\r\n") } else if not line.is_empty() { out.add("=\r\n") }
   }
@@ -104,20 +117,32 @@ fn quoted_printable(text: Str) -> Text {
 }
 
 fn add_printable_line(edit out: Text, line: [u8]) {
+  proved require is_lines(out)
+  claim is_lines(out + "\r\n") and is_lines(out + "=\r\n")
+  claim if line.is_empty() { out == old out }
+
   var column = 0
   for at, b in line {
+    invariant 0 <= column < line_width and wire.has_open_line(out, column)
+
     is_literal = if is_blank(b) { at < line.size - 1 } else { is_visible(b) and b != '=' }
     size = if is_literal { 1 } else { 3 }
 
     // The last column is kept for the = of a soft line break.
     if column + size >= line_width {
+      proof wire.close_line(out, column, "=")
       out.add("=\r\n")
       column = 0
     }
 
+    spec before = out
     if is_literal { out.push(b) } else { add_escape(edit out, b) }
+    proof wire.grow_line(before, column, out.bytes[before.size..])
     column += size
   }
+
+  proof wire.close_line(out, column, "")
+  proof wire.close_line(out, column, "=")
 }
 
 // Writes a byte as = and two hex digits, which have to be capitals.
@@ -136,17 +161,21 @@ fn base64_lines_size(size: Size) -> Int {
 // This does what codec.base64_wrapped does, but that function claims nothing about its result.
 fn base64_lines(bytes: [u8]) -> Text {
   claim decodes_to(result, bytes)
+  claim is_lines(result)
 
   var encoded = ""
   codec.add_base64(edit encoded, bytes, codec.base64_standard)
   proof codec.base64_round_trip(bytes, codec.base64_standard)
 
   var out = "", at = 0
+  proof wire.no_lines()
   while at < encoded.size {
+    invariant is_lines(out)
     invariant 0 <= at <= encoded.size and codec.without_line_breaks(out) == encoded.bytes[..at]
 
     end = min(at + line_width, encoded.size)
     proof adds_line(out, encoded.bytes[at..end])
+    proof wire.one_more_line(out, encoded.bytes[at..end])
     out.add(encoded[at..end])
     out.add("\r\n")
     at = end
