@@ -100,6 +100,12 @@ pub fn compose(draft: Draft, now: Moment, random: [u8], utc_offset: time.Offset 
     lists_each_once(result.recipients, draft.to + draft.cc + draft.bcc)
   }
 
+  claim if succeeds {
+    Address.parse(draft.from.address) is some(address) and result.sender == address.text
+  }
+
+  claim if succeeds { is_id_for(result.id, random, result.sender) }
+
   // Any mail server can carry the message.
   claim if succeeds { wire.is_lines(result.text) }
 
@@ -117,6 +123,9 @@ pub fn compose(draft: Draft, now: Moment, random: [u8], utc_offset: time.Offset 
 fn text_and_id(draft: Visible, now: Moment, random: [u8], utc_offset: time.Offset) -> (Text, Text)
     fails Problem {
   claim if succeeds { wire.is_lines(result.0) }
+  claim if succeeds {
+    Address.parse(draft.from.address) is some(sender) and is_id_for(result.1, random, sender.text)
+  }
 
   if random.size < random_size { fail :too_few_random_bytes }
 
@@ -138,6 +147,13 @@ fn delivery_list(mailboxes: [Mailbox]) -> List<Text> fails Problem {
   }
 
   addresses.keys()
+}
+
+// True if the id is made of the first 16 random bytes and the sender's domain.
+spec fn is_id_for(id: [u8], random: [u8], sender: [u8]) -> Bool {
+  random.size >= 16
+    and sender.cut_last('@').1 is some(domain)
+    and id == "<" + codec.hex(random[..16]) + "@" + domain + ">"
 }
 
 // True if `recipients` has the address of each mailbox once, and has no other.

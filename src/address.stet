@@ -9,6 +9,9 @@ pub type Address { pub readonly text: Word }
 // converted to ASCII. Accents before the @ are refused, since they have no ASCII form, and so would
 // need a server that has SMTPUTF8.
 pub fn Address.parse(given: Str) -> Address? {
+  // Either of these before the @ can route mail to another domain.
+  claim if given.bytes.cut('@').0.any(b => b is '%' | '!') { result is none }
+
   spelled = (try smtp.Address.parse_international(given)).with_ascii_domain().smtp_text()
   (local_part, rest) = spelled.cut_last('@')
   domain = try rest
