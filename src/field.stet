@@ -1,5 +1,6 @@
 // Header fields. Every header line in a message is written here, from words that can't hold a line
 // break, so no supplied value can start a header of its own.
+import codec
 import ./wire { is_lines }
 
 // RFC 5322 asks for lines of 78 characters, and RFC 2047 allows 76 if they hold an encoded word.
@@ -28,6 +29,12 @@ pub type Field { pub readonly text: Text }
   claim is_one_field(@text)
   claim is_lines(@text)
 
+// The field as a reader has it, on one line.
+pub spec fn Field.line(self) -> [u8] { codec.without_line_breaks(@text) }
+
+// The words with a space before each.
+pub spec fn spaced(words: [Word]) -> [u8] { words.flat_map(word => " " + word) }
+
 // A reader starts a new field, or the body, at any line that doesn't begin with a space. Some also
 // break lines at a lone CR or LF, or end the header at a line that has only spaces.
 pub spec fn is_one_field(text: [u8]) -> Bool {
@@ -52,23 +59,29 @@ pub spec fn only_folds(text: [u8]) -> Bool {
 // Writes the words with a space before each, and folds before any that doesn't fit on its line.
 pub fn Field.new(name: Word, words: [Word]) -> Field {
   claim result.text.starts_with("{name}:")
+  claim result.line() == name + ":" + spaced(words)
 
   var text = "{name}:", column = name.size + 1
   proof wire.no_lines()
-  for word in words {
+  proof wire.unfolds("", text)
+  for at, word in words {
+    invariant codec.without_line_breaks(text) == name + ":" + spaced(words[..at])
     invariant wire.has_open_line(text, column)
 
     if column + 1 + word.size > fold_width {
       proof wire.close_line(text, column, "")
+      proof wire.unfolds(text, "")
       text.add("\r\n")
       column = 0
     }
 
     proof wire.grow_line(text, column, " " + word)
+    proof wire.unfolds(text, " " + word)
     text.add(" {word}")
     column += 1 + word.size
   }
 
   proof wire.close_line(text, column, "")
+  proof wire.unfolds(text, "")
   Field { text: text + "\r\n" }
 }

@@ -174,7 +174,7 @@ fn base64_lines(bytes: [u8]) -> Text {
     invariant 0 <= at <= encoded.size and codec.without_line_breaks(out) == encoded.bytes[..at]
 
     end = min(at + line_width, encoded.size)
-    proof adds_line(out, encoded.bytes[at..end])
+    proof wire.unfolds(out, encoded.bytes[at..end])
     proof wire.one_more_line(out, encoded.bytes[at..end])
     out.add(encoded[at..end])
     out.add("\r\n")
@@ -182,10 +182,4 @@ fn base64_lines(bytes: [u8]) -> Text {
   }
 
   out
-}
-
-proof fn adds_line(text: [u8], line: [u8]) {
-  require every b in line { b != '\r' and b != '\n' }
-  claim codec.without_line_breaks(text + line) == codec.without_line_breaks(text) + line
-  claim codec.without_line_breaks(text + line + "\r\n") == codec.without_line_breaks(text) + line
 }

@@ -1,4 +1,5 @@
 // What a mail server can carry. This module is only for claims, and shares nothing with the code.
+import codec
 
 // True if the text is whole lines of printable ASCII and tabs, which each end in CR LF and have at
 // most RFC 5322's 998 bytes before it.
@@ -95,4 +96,10 @@ pub proof fn split_lines(text: [u8]) {
     lines_join(line + "\r\n", rest + "\r\n")
     if rest.is_empty() or rest.ends_with("\r\n") { lines_join(line + "\r\n", rest) }
   }
+}
+
+pub proof fn unfolds(text: [u8], line: [u8]) {
+  require every b in line { b != '\r' and b != '\n' }
+  claim codec.without_line_breaks(text + line) == codec.without_line_breaks(text) + line
+  claim codec.without_line_breaks(text + line + "\r\n") == codec.without_line_breaks(text) + line
 }
