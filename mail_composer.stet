@@ -11,6 +11,7 @@ import time
 import ./src/address { Address }
 import ./src/headers
 import ./src/layout
+import ./src/promises { Reading }
 import ./src/visible { Visible }
 import ./src/wire
 
@@ -106,6 +107,10 @@ pub fn compose(draft: Draft, now: Moment, random: [u8], utc_offset: time.Offset 
 
   claim if succeeds { is_id_for(result.id, random, result.sender) }
 
+  // Each picture and attachment decodes to its bytes, and no part holds a boundary that encloses
+  // it.
+  claim if succeeds { promises.is_message_for(result.text, draft) }
+
   // Any mail server can carry the message.
   claim if succeeds { wire.is_lines(result.text) }
 
@@ -124,6 +129,14 @@ fn text_and_id(draft: Visible, now: Moment, random: [u8], utc_offset: time.Offse
     fails Problem {
   claim if succeeds { wire.is_lines(result.0) }
   claim if succeeds {
+    any reading: Reading {
+      reading.is_of(result.0)
+        and reading.content.contents()
+          == promises.contents_for(draft.text, draft.html, draft.pictures, draft.attachments)
+    }
+  }
+
+  claim if succeeds {
     Address.parse(draft.from.address) is some(sender) and is_id_for(result.1, random, sender.text)
   }
 
@@ -132,7 +145,10 @@ fn text_and_id(draft: Visible, now: Moment, random: [u8], utc_offset: time.Offse
   token = codec.hex(random[..random_size])
   id = headers.message_id(token, headers.address_of(draft.from))
   fields = headers.message_fields(draft, id, now, utc_offset)
-  (layout.content_of(draft, token).written_after(fields), id)
+  content = layout.content_of(draft, token)
+  text = content.written_after(fields)
+  prove Reading { header: fields, content: content.tree }.is_of(text)
+  (text, id)
 }
 
 // Lists each address once, in the order that they first appear.

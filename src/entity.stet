@@ -1,18 +1,21 @@
 // MIME entities. An entity is a message's content, or one part of it.
 import ./boundary { choose_boundary }
-import ./field { Field, Word }
+import ./field { Field, Word, spaced }
+import ./grammar { Content, Part }
 import ./parameters { MediaType }
 import ./transfer { Encoded }
 import ./wire { fits_on_line, is_lines }
 
 // The fields that describe some content, and that content as it's sent.
-pub type Entity { fields: List<Field>, body: Text }
+pub type Entity { fields: List<Field>, body: Text, pub readonly tree: ProofOnly<Part> }
+  claim @tree.fields == @fields and @tree.body == @body and @tree.is_well_formed()
   claim is_lines(@body + "\r\n")
 
 // True if the entity can end a message, since its last line has a line break.
 pub spec fn Entity.is_finished(self) -> Bool { is_lines(@body) }
 
 pub fn Entity.of_text(media_type: Word, text: Str, ends_message: Bool) -> Entity {
+  claim result.tree.contents() == [grammar.body_content(media_type)]
   claim if ends_message { result.is_finished() }
 
   Entity.leaf(["{media_type};", "charset=utf-8"], transfer.encode_text(text, ends_message), [])
@@ -20,7 +23,8 @@ pub fn Entity.of_text(media_type: Word, text: Str, ends_message: Bool) -> Entity
 
 // `labels` are the fields that name the file.
 pub fn Entity.of_file(media_type: MediaType, bytes: [u8], labels: [Field]) -> Entity {
-  claim transfer.decodes_to(result.body, bytes) or result.body == bytes
+  proved require not labels.is_empty()
+  claim result.tree.contents() == [Content { role: grammar.file_role(labels), bytes: some(bytes) }]
   claim result.is_finished()
 
   if media_type.essence == "message/rfc822" and transfer.unencoded_message(bytes) is some(content) {
@@ -43,12 +47,17 @@ pub fn Entity.of_file(media_type: MediaType, bytes: [u8], labels: [Field]) -> En
 
 fn Entity.leaf(content_type: [Word], take content: Encoded, labels: [Field]) -> Entity {
   proved require is_lines(content.text + "\r\n")
+  claim result.tree.parts.is_empty() and result.body == (old content).text
+  claim result.fields.size == 2 + labels.size and result.fields[2..] == labels
+  claim result.fields[0].line() == "Content-Type:" + spaced(content_type)
+  claim result.fields[1].line() == "Content-Transfer-Encoding: " + (old content).encoding.label
 
   fields: List<Field> = [
     Field("Content-Type", content_type),
     Field("Content-Transfer-Encoding", [content.encoding.label]),
   ]
-  Entity { fields: fields + labels, body: take content.text }
+  spec tree = Part { fields: fields + labels, body: content.text.bytes }
+  Entity { fields: fields + labels, body: take content.text, tree: proof_only(tree) }
 }
 
 pub type Multipart = mixed | alternative | related
@@ -56,6 +65,7 @@ pub type Multipart = mixed | alternative | related
 // Joins entities into a multipart, or returns the entity itself if there's only one.
 pub fn Entity.group(kind: Multipart, take entities: List<Entity>, token: Str) -> Entity {
   require not entities.is_empty()
+  claim result.tree.contents() == contents_of(old entities)
   claim if (old entities).size > 1 or (old entities)[0].is_finished() { result.is_finished() }
 
   if entities.size == 1 { return entities.remove(0) }
@@ -70,7 +80,19 @@ pub fn Entity.group(kind: Multipart, take entities: List<Entity>, token: Str) ->
   if kind == :related { content_type.push(`type="text/html";`) }
 
   content_type.push("boundary=\"{boundary}\"")
-  Entity { fields: [Field("Content-Type", content_type)], body: multipart_body(parts, boundary) }
+  fields: List<Field> = [Field("Content-Type", content_type)]
+  body = multipart_body(parts, boundary)
+  spec trees = entities.map(entity => entity.tree)
+  prove parts == trees.map(tree => tree.text())
+  prove grammar.declares(fields[0].line(), boundary)
+  proof flat_map_same(trees, tree => tree.contents(), entities, entity => entity.tree.contents())
+  spec tree = Part { fields, body: body.bytes, boundary: boundary.bytes, parts: trees }
+  Entity { fields, body, tree: proof_only(tree) }
+}
+
+// All that a reader finds in the entities, in order.
+pub spec fn contents_of(entities: [Entity]) -> [Content] {
+  entities.flat_map(entity => entity.tree.contents())
 }
 
 // The line break after each part belongs to the next boundary line, and not to the part.
@@ -78,12 +100,13 @@ fn multipart_body(parts: [Text], boundary: Str) -> Text {
   proved require every part in parts { not part.contains(boundary) }
   proved require every part in parts { is_lines(part + "\r\n") }
   proved require fits_on_line("--" + boundary + "--")
+  claim result == grammar.delimited(parts, boundary) + "--" + boundary + "--\r\n"
   claim is_lines(result) and is_lines(result + "\r\n")
 
   var out = ""
   proof wire.no_lines()
-  for part in parts {
-    invariant is_lines(out)
+  for at, part in parts {
+    invariant out == grammar.delimited(parts[..at], boundary) and is_lines(out)
 
     proof wire.one_more_line(out, "--" + boundary)
     proof wire.lines_join(out + "--" + boundary + "\r\n", part + "\r\n")
@@ -98,18 +121,21 @@ fn multipart_body(parts: [Text], boundary: Str) -> Text {
 
 // Writes the entity, with `outer_fields` before its own.
 pub fn Entity.written_after(self, outer_fields: [Field]) -> Text {
+  claim result == grammar.header_text(outer_fields) + @tree.text()
   claim is_lines(result + "\r\n")
   claim if @is_finished() { is_lines(result) }
 
   var out = ""
   proof wire.no_lines()
-  for field in outer_fields + @fields {
-    invariant is_lines(out)
+  for at, field in outer_fields + @fields {
+    invariant out == grammar.header_text((outer_fields + @fields)[..at]) and is_lines(out)
 
     proof wire.lines_join(out, field.text)
     out.add(field.text)
   }
 
+  proof flat_map_join(outer_fields, @fields, field => field.text.bytes)
+  prove out == grammar.header_text(outer_fields) + grammar.header_text(@fields)
   proof wire.one_more_line(out, "")
   proof wire.lines_join(out + "\r\n", @body + "\r\n")
   proof if @is_finished() { wire.lines_join(out + "\r\n", @body) }

@@ -9,10 +9,11 @@
 //         each picture
 //     each attachment
 import ../mail_composer { Attachment, Picture, Problem }
-import ./entity { Entity }
+import ./entity { Entity, contents_of }
 import ./field { Field, Word }
 import ./headers { refuse_controls }
 import ./parameters { Disposition, MediaType, disposition_words }
+import ./promises { attachment_content, body_if_any, picture_content }
 import ./visible { Visible }
 
 // The characters of an RFC 5322 msg-id. Its @ is optional here, as it is in every mail program.
@@ -20,6 +21,11 @@ const id_chars = ascii_set_where(c => '!' <= c <= '~' and not `()<>[]:;,\"`.has(
 
 // `token` is the random text that each boundary includes.
 pub fn content_of(draft: Visible, token: Str) -> Entity fails Problem {
+  claim if succeeds {
+    result.tree.contents()
+      == promises.contents_for(draft.text, draft.html, draft.pictures, draft.attachments)
+  }
+
   claim if succeeds { result.is_finished() }
 
   has_text = not draft.text.is_empty()
@@ -34,19 +40,29 @@ pub fn content_of(draft: Visible, token: Str) -> Entity fails Problem {
     alternatives.push(Entity.of_text("text/plain", draft.text, is_alone))
   }
 
+  spec text = body_if_any("text/plain", draft.text)
+  spec html = body_if_any("text/html", draft.html)
+  spec pictures = draft.pictures.map(picture_content)
+  prove contents_of(alternatives) == text
   if has_html {
     var related: List<Entity> = [Entity.of_text("text/html", draft.html, is_alone)]
     related.append(picture_entities(draft.pictures))
+    prove contents_of(related) == html + pictures
     alternatives.push(Entity.group(:related, related, token))
   }
 
+  prove contents_of(alternatives) == if has_html { text + html + pictures } else { text }
   var mixed = List<Entity>()
   if not alternatives.is_empty() { mixed.push(Entity.group(:alternative, alternatives, token)) }
+
+  prove contents_of(mixed) == if has_html { text + html + pictures } else { text }
 
   // With no HTML to place them, pictures are shown after the text.
   if not has_html { mixed.append(picture_entities(draft.pictures)) }
   spec before = mixed
   for at, attachment in draft.attachments {
+    invariant contents_of(mixed)
+      == text + html + pictures + draft.attachments[..at].map(attachment_content)
     invariant mixed.size == before.size + at and identical(mixed[..before.size], before)
     invariant every one in mixed[before.size..] { one.is_finished() }
 
@@ -57,12 +73,15 @@ pub fn content_of(draft: Visible, token: Str) -> Entity fails Problem {
 }
 
 fn picture_entities(pictures: [Picture]) -> List<Entity> fails Problem {
+  claim if succeeds { contents_of(result) == pictures.map(picture_content) }
   claim if succeeds {
     result.size == pictures.size and result.all(entity => entity.is_finished())
   }
 
   var entities = List<Entity>(), ids = Set<Text>()
-  for picture in pictures {
+  for at, picture in pictures {
+    invariant contents_of(entities) == pictures[..at].map(picture_content)
+
     id = content_id(picture.id) else fail :invalid_picture_id(picture.id)
     if ids.has(picture.id) { fail :repeated_picture_id(picture.id) }
 
@@ -80,6 +99,7 @@ fn content_id(id: Str) -> Word? {
 }
 
 fn attachment_entity(attachment: Attachment) -> Entity fails Problem {
+  claim if succeeds { result.tree.contents() == [attachment_content(attachment)] }
   claim if succeeds { result.is_finished() }
 
   labels = [disposition_field(:attachment, attachment.file_name)]
@@ -91,6 +111,10 @@ fn media_type_of(given: Str) -> MediaType fails Problem {
 }
 
 fn disposition_field(disposition: Disposition, file_name: Str) -> Field fails Problem {
+  claim if succeeds {
+    result.line().starts_with("Content-Disposition: " + disposition.name)
+  }
+
   refuse_controls(file_name)
   Field("Content-Disposition", disposition_words(disposition, file_name))
 }

@@ -52,6 +52,10 @@ fn is_value(text: Str) -> Bool {
 
 // Returns none if a piece is too long for a line.
 fn with_semicolons(pieces: [Text]) -> List<Word>? {
+  claim if result is some(words) {
+    words.size == pieces.size and every i in 0..words.size { words[i].starts_with(pieces[i]) }
+  }
+
   var words = List<Word>()
   for index, piece in pieces {
     words.push(try Word.of(if index < pieces.size - 1 { "{piece};" } else { piece }))
@@ -64,6 +68,8 @@ pub type Disposition = attachment | inline
 
 // The words of a Content-Disposition. An empty `file_name` is left out.
 pub fn disposition_words(disposition: Disposition, file_name: Str) -> List<Word> {
+  claim result.size > 0 and result[0].starts_with(disposition.name)
+
   var pieces: List<Text> = [disposition.name]
   if not file_name.is_empty() { pieces.append(file_name_parameters(file_name)) }
 
