@@ -107,9 +107,11 @@ pub fn compose(draft: Draft, now: Moment, random: [u8], utc_offset: time.Offset 
 
   claim if succeeds { is_id_for(result.id, random, result.sender) }
 
-  // Each picture and attachment decodes to its bytes, and no part holds a boundary that encloses
-  // it.
-  claim if succeeds { promises.is_message_for(result.text, draft) }
+  // The text has the draft's fields and parts, and no others. Each picture and attachment decodes
+  // to its bytes, and no part holds a boundary that encloses it.
+  claim if succeeds {
+    promises.is_message_for(result.text, result.id, Visible.of(draft))
+  }
 
   // Any mail server can carry the message.
   claim if succeeds { wire.is_lines(result.text) }
@@ -128,14 +130,7 @@ pub fn compose(draft: Draft, now: Moment, random: [u8], utc_offset: time.Offset 
 fn text_and_id(draft: Visible, now: Moment, random: [u8], utc_offset: time.Offset) -> (Text, Text)
     fails Problem {
   claim if succeeds { wire.is_lines(result.0) }
-  claim if succeeds {
-    any reading: Reading {
-      reading.is_of(result.0)
-        and reading.content.contents()
-          == promises.contents_for(draft.text, draft.html, draft.pictures, draft.attachments)
-    }
-  }
-
+  claim if succeeds { promises.is_message_for(result.0, result.1, draft) }
   claim if succeeds {
     Address.parse(draft.from.address) is some(sender) and is_id_for(result.1, random, sender.text)
   }

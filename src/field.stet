@@ -32,6 +32,8 @@ pub type Field { pub readonly text: Text }
 // The field as a reader has it, on one line.
 pub spec fn Field.line(self) -> [u8] { codec.without_line_breaks(@text) }
 
+pub spec fn Field.name(self) -> [u8] { @line().cut(':').0 }
+
 // The words with a space before each.
 pub spec fn spaced(words: [Word]) -> [u8] { words.flat_map(word => " " + word) }
 
@@ -60,6 +62,7 @@ pub spec fn only_folds(text: [u8]) -> Bool {
 pub fn Field.new(name: Word, words: [Word]) -> Field {
   claim result.text.starts_with("{name}:")
   claim result.line() == name + ":" + spaced(words)
+  claim if not name.has(':') { result.name() == name }
 
   var text = "{name}:", column = name.size + 1
   proof wire.no_lines()
@@ -83,5 +86,6 @@ pub fn Field.new(name: Word, words: [Word]) -> Field {
 
   proof wire.close_line(text, column, "")
   proof wire.unfolds(text, "")
+  proof cut_join(name, ':', spaced(words))
   Field { text: text + "\r\n" }
 }

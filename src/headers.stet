@@ -4,6 +4,7 @@ import ../mail_composer { Header, Mailbox, Problem }
 import ./address { Address }
 import ./date { date_words }
 import ./field { Field, Word, is_field_name }
+import ./promises { names_of }
 import ./visible { Visible }
 import ./wording
 
@@ -15,6 +16,8 @@ const reserved_names: List<Text> = [
 
 pub fn message_fields(draft: Visible, id: Word, now: Moment, utc_offset: time.Offset) -> List<Field>
     fails Problem {
+  claim if succeeds { promises.is_header_for(result, id, draft) }
+
   date = date_words(now, utc_offset) else fail :time_out_of_range
   var fields: List<Field> = [Field("Date", date), mailbox_field("From", [draft.from])]
   if not draft.reply_to.is_empty() { fields.push(mailbox_field("Reply-To", draft.reply_to)) }
@@ -31,8 +34,19 @@ pub fn message_fields(draft: Visible, id: Word, now: Moment, utc_offset: time.Of
     fields.push(Field("Subject", wording.unstructured(draft.subject)))
   }
 
+  prove names_of(fields) == promises.names_before_id(draft)
   fields.push(Field("Message-ID", [id]))
-  for header in draft.headers { fields.push(extra_field(header)) }
+  spec before = fields
+  prove before[before.size - 1].line() == "Message-ID: " + id
+  for at, header in draft.headers {
+    invariant before.is_prefix_of(fields)
+    invariant names_of(fields) == names_of(before) + draft.headers[..at].map(own => own.name.bytes)
+    invariant every own in draft.headers[..at] {
+      not promises.is_harmful_name(own.name.bytes.lower_ascii())
+    }
+
+    fields.push(extra_field(header))
+  }
 
   fields.push(Field("MIME-Version", ["1.0"]))
   fields
@@ -51,6 +65,8 @@ pub fn refuse_controls(value: Str) fails Problem {
 }
 
 fn mailbox_field(name: Word, mailboxes: [Mailbox]) -> Field fails Problem {
+  claim if succeeds and not name.has(':') { result.name() == name }
+
   var words = List<Word>()
   for index, mailbox in mailboxes {
     refuse_controls(mailbox.name)
@@ -64,6 +80,10 @@ fn mailbox_field(name: Word, mailboxes: [Mailbox]) -> Field fails Problem {
 }
 
 fn extra_field(header: Header) -> Field fails Problem {
+  claim if succeeds {
+    result.name() == header.name and not promises.is_harmful_name(header.name.bytes.lower_ascii())
+  }
+
   is_allowed = is_field_name(header.name) and not reserved_names.has(header.name.lower_ascii())
   if not is_allowed { fail :invalid_header(header.name) }
 

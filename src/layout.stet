@@ -21,10 +21,7 @@ const id_chars = ascii_set_where(c => '!' <= c <= '~' and not `()<>[]:;,\"`.has(
 
 // `token` is the random text that each boundary includes.
 pub fn content_of(draft: Visible, token: Str) -> Entity fails Problem {
-  claim if succeeds {
-    result.tree.contents()
-      == promises.contents_for(draft.text, draft.html, draft.pictures, draft.attachments)
-  }
+  claim if succeeds { result.tree.contents() == promises.contents_for(draft) }
 
   claim if succeeds { result.is_finished() }
 

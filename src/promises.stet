@@ -1,18 +1,19 @@
 // What a draft's message has to say, in terms of the draft alone. This module is only for claims.
-import ../mail_composer { Attachment, Draft, Picture }
+import ../mail_composer { Attachment, Picture }
 import ./field { Field }
 import ./grammar { Content, Part, body_content, header_text }
+import ./visible { Visible }
 
 // A way to read a message. `header` is the fields that come before its content's own.
 pub spec data Reading { header: List<Field>, content: Part }
 
-// True if the whole text is a header and well-formed content, which holds all that the draft gave
+// True if the whole text is a header and well-formed content, which have all that the draft gave
 // and nothing else.
-pub spec fn is_message_for(text: [u8], draft: Draft) -> Bool {
+pub spec fn is_message_for(text: [u8], id: [u8], draft: Visible) -> Bool {
   any reading: Reading {
     reading.is_of(text)
-      and reading.content.contents()
-        == contents_for(draft.text, draft.html, draft.pictures, draft.attachments)
+      and is_header_for(reading.header, id, draft)
+      and reading.content.contents() == contents_for(draft)
   }
 }
 
@@ -20,16 +21,44 @@ pub spec fn Reading.is_of(self, text: [u8]) -> Bool {
   text == header_text(@header) + @content.text() and @content.is_well_formed()
 }
 
-pub spec fn contents_for(
-  text: [u8],
-  html: [u8],
-  pictures: [Picture],
-  attachments: [Attachment],
-) -> [Content] {
-  contents = body_if_any("text/plain", text)
-    + body_if_any("text/html", html)
-    + pictures.map(picture_content)
-    + attachments.map(attachment_content)
+pub spec fn is_header_for(header: [Field], id: [u8], draft: Visible) -> Bool {
+  names_of(header) == names_for(draft)
+    and (any field in header { field.line() == "Message-ID: " + id })
+    and (every own in draft.headers { not is_harmful_name(own.name.bytes.lower_ascii()) })
+}
+
+pub spec fn names_of(fields: [Field]) -> [[u8]] { fields.map(field => field.name()) }
+
+// The name of each field in the header, in order. No value can add one, or take one away.
+pub spec fn names_for(draft: Visible) -> [[u8]] {
+  names_before_id(draft)
+    + ["Message-ID"]
+    + draft.headers.map(own => own.name.bytes)
+    + ["MIME-Version"]
+}
+
+pub spec fn names_before_id(draft: Visible) -> [[u8]] {
+  var names: List<List<u8>> = ["Date", "From"]
+  if not draft.reply_to.is_empty() { names += ["Reply-To"] }
+  if not draft.to.is_empty() or draft.cc.is_empty() { names += ["To"] }
+  if not draft.cc.is_empty() { names += ["Cc"] }
+  if not draft.subject.is_empty() { names += ["Subject"] }
+  names
+}
+
+// These would show a blind copy, or change how the content is read.
+pub spec fn is_harmful_name(name: [u8]) -> Bool {
+  name == "bcc"
+    or name == "resent-bcc"
+    or name == "content-type"
+    or name == "content-transfer-encoding"
+}
+
+pub spec fn contents_for(draft: Visible) -> [Content] {
+  contents = body_if_any("text/plain", draft.text)
+    + body_if_any("text/html", draft.html)
+    + draft.pictures.map(picture_content)
+    + draft.attachments.map(attachment_content)
   if contents.is_empty() { [body_content("text/plain")] } else { contents }
 }
 

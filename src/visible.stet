@@ -16,6 +16,21 @@ pub data Visible {
 }
 
 pub fn Visible.of(draft: Draft) -> Visible {
+  // The other claims start from this view, so they'd miss a value that it lost or swapped.
+  claim draft == Draft {
+    from: result.from,
+    reply_to: result.reply_to,
+    to: result.to,
+    cc: result.cc,
+    bcc: draft.bcc,
+    subject: result.subject,
+    text: result.text,
+    html: result.html,
+    pictures: result.pictures,
+    attachments: result.attachments,
+    headers: result.headers,
+  }
+
   Visible {
     from: draft.from,
     reply_to: draft.reply_to,
