@@ -15,7 +15,7 @@ pub type Entity { fields: List<Field>, body: Text, pub readonly tree: ProofOnly<
 pub spec fn Entity.is_finished(self) -> Bool { is_lines(@body) }
 
 pub fn Entity.of_text(media_type: Word, text: Str, ends_message: Bool) -> Entity {
-  claim result.tree.contents() == [grammar.body_content(media_type)]
+  claim result.tree.contents() == [grammar.body_content(media_type, text)]
   claim if ends_message { result.is_finished() }
 
   Entity.leaf(["{media_type};", "charset=utf-8"], transfer.encode_text(text, ends_message), [])

@@ -1,6 +1,6 @@
 // MIME's structure, as RFC 2046 gives it, and what a reader finds in each part. This module is only
 // for claims.
-import codec
+import ./decoding { decoded }
 import ./field { Field }
 
 // A message's content, or one part of it. Only a multipart has a `boundary` and `parts`.
@@ -46,8 +46,11 @@ pub spec data Content { role: Role, bytes: List<u8>? }
 // A body has its Content-Type line, and a picture has its Content-ID line.
 pub spec type Role = body(List<u8>) | picture(List<u8>) | attachment | unknown
 
-pub spec fn body_content(media_type: [u8]) -> Content {
-  Content { role: :body("Content-Type: " + media_type + "; charset=utf-8"), bytes: none }
+pub spec fn body_content(media_type: [u8], text: [u8]) -> Content {
+  Content {
+    role: :body("Content-Type: " + media_type + "; charset=utf-8"),
+    bytes: some(decoding.with_mime_line_breaks(text)),
+  }
 }
 
 // All that a reader finds in the part, at any depth, in order.
@@ -58,15 +61,15 @@ pub spec fn Part.contents(self) -> [Content] {
 }
 
 pub spec fn content_in(fields: [Field], body: [u8]) -> Content {
-  if fields.size < 2 or not fields[0].line().starts_with("Content-Type:") {
+  label = "Content-Transfer-Encoding: "
+  if fields.size < 2
+      or not fields[0].line().starts_with("Content-Type:")
+      or not fields[1].line().starts_with(label) {
     return Content { role: :unknown, bytes: none }
   }
 
-  if fields.size == 2 {
-    return Content { role: :body(fields[0].line()), bytes: none }
-  }
-
-  Content { role: file_role(fields[2..]), bytes: decoded(fields[1].line(), body) }
+  role: Role = if fields.size == 2 { :body(fields[0].line()) } else { file_role(fields[2..]) }
+  Content { role, bytes: decoded(fields[1].line()[label.size..], body) }
 }
 
 pub spec fn file_role(labels: [Field]) -> Role {
@@ -76,15 +79,5 @@ pub spec fn file_role(labels: [Field]) -> Role {
     :picture(labels[1].line())
   } else {
     :unknown
-  }
-}
-
-pub spec fn decoded(encoding_line: [u8], body: [u8]) -> List<u8>? {
-  if encoding_line == "Content-Transfer-Encoding: 7bit" {
-    some(body)
-  } else if encoding_line == "Content-Transfer-Encoding: base64" {
-    codec.base64_decoded_strict(codec.without_line_breaks(body), codec.base64_standard)
-  } else {
-    none
   }
 }

@@ -59,11 +59,11 @@ pub spec fn contents_for(draft: Visible) -> [Content] {
     + body_if_any("text/html", draft.html)
     + draft.pictures.map(picture_content)
     + draft.attachments.map(attachment_content)
-  if contents.is_empty() { [body_content("text/plain")] } else { contents }
+  if contents.is_empty() { [body_content("text/plain", "")] } else { contents }
 }
 
 pub spec fn body_if_any(media_type: [u8], text: [u8]) -> [Content] {
-  if text.is_empty() { [] } else { [body_content(media_type)] }
+  if text.is_empty() { [] } else { [body_content(media_type, text)] }
 }
 
 pub spec fn picture_content(picture: Picture) -> Content {

@@ -1,5 +1,6 @@
 // Transfer encodings, which turn a part's content into short lines of ASCII.
 import codec
+import ./decoding { decoded, ends_in_blank, has_no_trailing_blanks, unquoted }
 import ./field { is_field_name, max_line_size }
 import ./wire { is_lines }
 
@@ -21,6 +22,7 @@ pub data Encoded { encoding: Encoding, text: Text }
 // A message has to end with a line break. So if this text `ends_message` and lacks one, it's
 // encoded, which adds a line break that the reader doesn't see.
 pub fn encode_text(given: Str, ends_message: Bool) -> Encoded {
+  claim decoded(result.encoding.label, result.text) == some(decoding.with_mime_line_breaks(given))
   claim is_lines(result.text + "\r\n")
   claim if ends_message { is_lines(result.text) }
 
@@ -101,15 +103,21 @@ fn is_visible(b: u8) -> Bool { '!' <= b <= '~' }
 
 // Encodes text whose lines end in CR LF. If its last line doesn't, that gets a soft line break.
 fn quoted_printable(text: Str) -> Text {
+  claim unquoted(result) == some(text.bytes) and has_no_trailing_blanks(result)
   claim is_lines(result)
 
   var out = ""
   lines = text.split_text("\r\n")
   proof wire.no_lines()
+  proof wire.lines_rejoin(text)
   for index, line in lines {
-    invariant is_lines(out)
+    invariant is_lines(out) and has_no_trailing_blanks(out) and not ends_in_blank(out)
+    invariant unquoted(out) is some(done)
+      and done + (if index == lines.size { "\r\n" } else { "" })
+        == lines[..index].flat_map(one => one + "\r\n")
 
     add_printable_line(edit out, line)
+    proof decoding.line_breaks_unquoted(out)
     if index < lines.size - 1 { out.add("\r\n") } else if not line.is_empty() { out.add("=\r\n") }
   }
 
@@ -117,13 +125,17 @@ fn quoted_printable(text: Str) -> Text {
 }
 
 fn add_printable_line(edit out: Text, line: [u8]) {
-  proved require is_lines(out)
+  proved require is_lines(out) and has_no_trailing_blanks(out) and not ends_in_blank(out)
+  claim if unquoted(old out) is some(done) { unquoted(out) == some(done + line) }
+  claim has_no_trailing_blanks(out) and not ends_in_blank(out)
   claim is_lines(out + "\r\n") and is_lines(out + "=\r\n")
   claim if line.is_empty() { out == old out }
 
   var column = 0
   for at, b in line {
     invariant 0 <= column < line_width and wire.has_open_line(out, column)
+    invariant if unquoted(old out) is some(done) { unquoted(out) == some(done + line[..at]) }
+    invariant has_no_trailing_blanks(out) and (at < line.size or not ends_in_blank(out))
 
     is_literal = if is_blank(b) { at < line.size - 1 } else { is_visible(b) and b != '=' }
     size = if is_literal { 1 } else { 3 }
@@ -131,6 +143,7 @@ fn add_printable_line(edit out: Text, line: [u8]) {
     // The last column is kept for the = of a soft line break.
     if column + size >= line_width {
       proof wire.close_line(out, column, "=")
+      proof decoding.line_breaks_unquoted(out)
       out.add("=\r\n")
       column = 0
     }
@@ -138,6 +151,8 @@ fn add_printable_line(edit out: Text, line: [u8]) {
     spec before = out
     if is_literal { out.push(b) } else { add_escape(edit out, b) }
     proof wire.grow_line(before, column, out.bytes[before.size..])
+    prove unquoted(out.bytes[before.size..]) == some([b])
+    proof decoding.unquoted_join(before, out.bytes[before.size..])
     column += size
   }
 
@@ -147,6 +162,10 @@ fn add_printable_line(edit out: Text, line: [u8]) {
 
 // Writes a byte as = and two hex digits, which have to be capitals.
 pub fn add_escape(edit out: Text, b: u8) {
+  claim out.size == old out.size + 3 and out.starts_with(old out)
+  claim unquoted(out.bytes[old out.size..]) == some([b])
+  claim every c in out.bytes[old out.size..] { c is '=' | '0'..='9' | 'A'..='F' }
+
   digits = "0123456789ABCDEF"
   out.push('=')
   out.push(digits[b / 16])

@@ -98,6 +98,20 @@ pub proof fn split_lines(text: [u8]) {
   }
 }
 
+pub proof fn lines_rejoin(text: [u8]) {
+  claim text.text_parts("\r\n").flat_map(line => line + "\r\n") == text + "\r\n"
+  decreases text.size
+
+  at = first_split_index(text, "\r\n", 0)
+  if at >= 0 {
+    rest = text[at + 2..]
+    prove text.text_parts("\r\n") == [text[..at]] + rest.text_parts("\r\n")
+    prove text == text[..at] + "\r\n" + rest
+    lines_rejoin(rest)
+    flat_map_join([text[..at]], rest.text_parts("\r\n"), line => line + "\r\n")
+  }
+}
+
 pub proof fn unfolds(text: [u8], line: [u8]) {
   require every b in line { b != '\r' and b != '\n' }
   claim codec.without_line_breaks(text + line) == codec.without_line_breaks(text) + line
