@@ -1,6 +1,7 @@
-// How a reader undoes each transfer encoding. This module is only for claims, and shares nothing
-// with the encoders.
+// How a reader undoes each transfer encoding, and RFC 2047's encoded words. This module is only for
+// claims, and shares nothing with the encoders.
 import codec
+import ./field { Word, spaced }
 
 // What a strict reader gets from a body, or none if it's malformed.
 pub spec fn decoded(encoding: [u8], body: [u8]) -> List<u8>? {
@@ -44,6 +45,45 @@ pub spec fn unquoted(text: [u8]) -> List<u8>? {
 
 spec fn hex_digit(b: u8) -> Int? {
   if '0' <= b <= '9' { some(b - '0') } else if 'A' <= b <= 'F' { some(b - 'A' + 10) } else { none }
+}
+
+// True if a reader shows exactly `text` for what follows a field's colon.
+pub spec fn shows(value: [u8], text: [u8]) -> Bool {
+  (value == " " + text and is_plain(text))
+    or (any words: List<Word> { value == spaced(words) and are_encoded(words, text) })
+}
+
+// True if a reader would neither trim nor decode any of the text.
+pub spec fn is_plain(text: [u8]) -> Bool {
+  not (text.contains("=?") or text.starts_with(" ") or text.ends_with(" "))
+}
+
+// A reader drops the spaces between encoded words.
+pub spec fn are_encoded(words: [Word], text: [u8]) -> Bool {
+  (every word in words { decoded_word(word) is not none })
+    and words.flat_map(word => decoded_word(word) else []) == text
+}
+
+// What an encoded word holds, or none if it's malformed or ends inside a character.
+pub spec fn decoded_word(word: [u8]) -> List<u8>? {
+  if word.size < 12 or not word.ends_with("?=") { return none }
+
+  payload = word[10..word.size - 2]
+  if payload.has(' ') or payload.has('?') { return none }
+
+  bytes = try if word.starts_with("=?utf-8?b?") {
+    codec.base64_decoded_across_lines(payload)
+  } else if word.starts_with("=?utf-8?q?") {
+    unquoted(with_spaces(payload))
+  } else {
+    none
+  }
+
+  if is_utf8(bytes) { some(bytes) } else { none }
+}
+
+pub spec fn with_spaces(payload: [u8]) -> [u8] {
+  payload.map(b => if b == '_' { ' ' } else { b })
 }
 
 pub proof fn unquoted_join(a: [u8], b: [u8]) {

@@ -89,3 +89,14 @@ pub fn Field.new(name: Word, words: [Word]) -> Field {
   proof cut_join(name, ':', spaced(words))
   Field { text: text + "\r\n" }
 }
+
+pub proof fn spaced_is_joined(words: [Word]) {
+  require not words.is_empty()
+  claim spaced(words) == " " + words.join(" ")
+  claim words.join(" ").size > 0
+    and not words.join(" ").starts_with(" ")
+    and not words.join(" ").ends_with(" ")
+  decreases words.size
+
+  if words.size > 1 { spaced_is_joined(words[..words.size - 1]) }
+}

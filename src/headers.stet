@@ -32,6 +32,7 @@ pub fn message_fields(draft: Visible, id: Word, now: Moment, utc_offset: time.Of
   if not draft.subject.is_empty() {
     refuse_controls(draft.subject)
     fields.push(Field("Subject", wording.unstructured(draft.subject)))
+    prove promises.is_subject(fields[fields.size - 1], draft.subject)
   }
 
   prove names_of(fields) == promises.names_before_id(draft)

@@ -1,5 +1,6 @@
 // What a draft's message has to say, in terms of the draft alone. This module is only for claims.
 import ../mail_composer { Attachment, Picture }
+import ./decoding
 import ./field { Field }
 import ./grammar { Content, Part, body_content, header_text }
 import ./visible { Visible }
@@ -24,7 +25,12 @@ pub spec fn Reading.is_of(self, text: [u8]) -> Bool {
 pub spec fn is_header_for(header: [Field], id: [u8], draft: Visible) -> Bool {
   names_of(header) == names_for(draft)
     and (any field in header { field.line() == "Message-ID: " + id })
+    and (draft.subject.is_empty() or any field in header { is_subject(field, draft.subject) })
     and (every own in draft.headers { not is_harmful_name(own.name.bytes.lower_ascii()) })
+}
+
+pub spec fn is_subject(field: Field, subject: [u8]) -> Bool {
+  field.line().starts_with("Subject:") and decoding.shows(field.line()["Subject:".size..], subject)
 }
 
 pub spec fn names_of(fields: [Field]) -> [[u8]] { fields.map(field => field.name()) }
