@@ -1,5 +1,7 @@
 // Picks the boundary that separates a multipart's parts.
 
+part proofs/boundary
+
 // Returns a boundary that starts with `stem` and occurs in none of the parts.
 //
 // A random stem is nearly always enough. But a part may hold it, if it's a message that was
@@ -9,12 +11,19 @@
 pub fn choose_boundary(stem: Str, parts: [Text]) -> Text {
   claim every part in parts { not part.contains(result) }
   claim result.starts_with(stem)
+  claim if places(parts) < 10.power(15) { result.size <= stem.size + 15 }
   claim terminates
 
   var boundary = copy stem
+  proof matches_are_bounded(parts, boundary)
   while parts.any(part => part.contains(boundary)) {
+    invariant boundary.size >= stem.size
+    invariant matches(parts, boundary) * 10.power(boundary.size - stem.size) <= places(parts)
+    invariant if places(parts) < 10.power(15) { boundary.size <= stem.size + 15 }
     decreases parts.sum(part => part.size) + 1 - boundary.size
 
+    proof matches_are_bounded(parts, boundary)
+    prove 10.power(boundary.size - stem.size) <= places(parts)
     boundary.push(rarest_digit_after(boundary, parts))
   }
 
@@ -22,12 +31,47 @@ pub fn choose_boundary(stem: Str, parts: [Text]) -> Text {
 }
 
 fn rarest_digit_after(prefix: Str, parts: [Text]) -> Ascii {
+  claim 10 * matches(parts, prefix + [result]) <= matches(parts, prefix)
+
   var counts = [0; 10]
-  for part in parts {
-    for at in part.bytes.find_all_bytes(prefix) {
-      if part.get(at + prefix.size) is some(b) and b.is_digit() { counts[b - '0'] += 1 }
-    }
+  for index, part in parts {
+    invariant every d in 0..10 { counts[d] == matches(parts[..index], with_digit(prefix, d)) }
+    invariant counts.sum() <= matches(parts[..index], prefix)
+
+    count_digits_after(edit counts, prefix, part)
   }
 
-  '0' + u8(counts.find_min_by(count => count) else panic("there are ten digits"))
+  digit = counts.find_min_by(count => count) else panic("there are ten digits")
+  prove 10 * counts[digit] <= counts.sum()
+  prove counts[digit] == matches(parts, with_digit(prefix, digit))
+  prove with_digit(prefix, digit) == prefix + ['0' + u8(digit)]
+  '0' + u8(digit)
 }
+
+fn count_digits_after(edit counts: [Int; 10], prefix: [u8], part: [u8]) {
+  claim every d in 0..10 {
+    counts[d] - (old counts)[d] == matches_from(part, with_digit(prefix, d), 0)
+  }
+
+  claim counts.sum() - (old counts).sum() <= matches_from(part, prefix, 0)
+
+  var from = 0
+  loop {
+    invariant 0 <= from <= part.size
+    invariant every d in 0..10 {
+      counts[d] - (old counts)[d] == matches_before(part, with_digit(prefix, d), from)
+    }
+
+    invariant counts.sum() - (old counts).sum() <= matches_before(part, prefix, from)
+    decreases part.size - from
+
+    proof next_match(part, prefix, from)
+    at = from + (part[from..].find_bytes(prefix) else return)
+    next = part.get(at + prefix.size) else return
+    if next.is_digit() { counts[next - '0'] += 1 }
+    from = at + 1
+  }
+}
+
+// How many places there are in the parts for a match to start.
+pub spec fn places(parts: [[u8]]) -> Int { parts.sum(part => part.size + 1) }

@@ -1,5 +1,5 @@
 // MIME entities. An entity is a message's content, or one part of it.
-import ./boundary { choose_boundary }
+import ./boundary { choose_boundary, places }
 import ./field { Field, Word, spaced }
 import ./grammar { Content, Part }
 import ./parameters { MediaType }
@@ -65,6 +65,7 @@ pub type Multipart = mixed | alternative | related
 // Joins entities into a multipart, or returns the entity itself if there's only one.
 pub fn Entity.group(kind: Multipart, take entities: List<Entity>, token: Str) -> Entity {
   require not entities.is_empty()
+  proved require token.size <= 32
   claim result.tree.contents() == contents_of(old entities)
   claim if (old entities).size > 1 or (old entities)[0].is_finished() { result.is_finished() }
 
@@ -101,12 +102,14 @@ fn multipart_body(parts: [Text], boundary: Str) -> Text {
   proved require every part in parts { is_lines(part + "\r\n") }
   proved require fits_on_line("--" + boundary + "--")
   claim result == grammar.delimited(parts, boundary) + "--" + boundary + "--\r\n"
+  claim places(parts) <= result.size
   claim is_lines(result) and is_lines(result + "\r\n")
 
   var out = ""
   proof wire.no_lines()
   for at, part in parts {
     invariant out == grammar.delimited(parts[..at], boundary) and is_lines(out)
+    invariant places(parts[..at]) <= out.size
 
     proof wire.one_more_line(out, "--" + boundary)
     proof wire.lines_join(out + "--" + boundary + "\r\n", part + "\r\n")

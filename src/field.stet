@@ -100,3 +100,10 @@ pub proof fn spaced_is_joined(words: [Word]) {
 
   if words.size > 1 { spaced_is_joined(words[..words.size - 1]) }
 }
+
+pub proof fn spaced_starts_with_first(words: [Word]) {
+  require not words.is_empty()
+  claim spaced(words) == " " + words[0] + spaced(words[1..])
+
+  flat_map_join(words[..1], words[1..], word => " " + word)
+}

@@ -21,12 +21,13 @@ pub spec fn delimited(parts: [[u8]], boundary: [u8]) -> [u8] {
 }
 
 // True if each multipart, at any depth, has two parts or more, declares the boundary that separates
-// them, and has it in none of them.
+// them, of at most 70 characters, and has it in none of them.
 pub spec fn Part.is_well_formed(self) -> Bool {
   if @parts.is_empty() { return true }
 
   @parts.size >= 2
     and @fields.size == 1
+    and @boundary.size <= 70
     and declares(@fields[0].line(), @boundary)
     and @body
       == delimited(@parts.map(inner => inner.text()), @boundary) + "--" + @boundary + "--\r\n"

@@ -21,6 +21,7 @@ const id_chars = ascii_set_where(c => '!' <= c <= '~' and not `()<>[]:;,\"`.has(
 
 // `token` is the random text that each boundary includes.
 pub fn content_of(draft: Visible, token: Str) -> Entity fails Problem {
+  proved require token.size <= 32
   claim if succeeds { result.tree.contents() == promises.contents_for(draft) }
 
   claim if succeeds { result.is_finished() }
@@ -113,5 +114,9 @@ fn disposition_field(disposition: Disposition, file_name: Str) -> Field fails Pr
   }
 
   refuse_controls(file_name)
-  Field("Content-Disposition", disposition_words(disposition, file_name))
+  words = disposition_words(disposition, file_name)
+
+  // The disposition is the first word. Without this step, the proof takes a long search.
+  proof field.spaced_starts_with_first(words)
+  Field("Content-Disposition", words)
 }
