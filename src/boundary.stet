@@ -44,7 +44,6 @@ fn rarest_digit_after(prefix: Str, parts: [Text]) -> Ascii {
   digit = counts.find_min_by(count => count) else panic("there are ten digits")
   prove 10 * counts[digit] <= counts.sum()
   prove counts[digit] == matches(parts, with_digit(prefix, digit))
-  prove with_digit(prefix, digit) == prefix + ['0' + u8(digit)]
   '0' + u8(digit)
 }
 
@@ -57,7 +56,6 @@ fn count_digits_after(edit counts: [Int; 10], prefix: [u8], part: [u8]) {
 
   var from = 0
   loop {
-    invariant 0 <= from <= part.size
     invariant every d in 0..10 {
       counts[d] - (old counts)[d] == matches_before(part, with_digit(prefix, d), from)
     }

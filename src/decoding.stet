@@ -94,10 +94,8 @@ pub proof fn unquoted_join(a: [u8], b: [u8]) {
   decreases a.size
 
   if a.size >= 3 and a[0] == '=' {
-    prove (a + b)[3..] == a[3..] + b
     unquoted_join(a[3..], b)
   } else if a.size >= 1 {
-    prove (a + b)[1..] == a[1..] + b
     unquoted_join(a[1..], b)
   }
 }
@@ -106,10 +104,4 @@ pub proof fn line_breaks_unquoted(text: [u8]) {
   claim if unquoted(text) is some(bytes) {
     unquoted(text + "\r\n") == some(bytes + "\r\n") and unquoted(text + "=\r\n") == some(bytes)
   }
-
-  prove unquoted("\r\n") == some("\r\n") by { unfold unquoted("\r\n") 3 }
-  prove unquoted("=\r\n") == some([]) by { unfold unquoted("=\r\n") 3 }
-
-  unquoted_join(text, "\r\n")
-  unquoted_join(text, "=\r\n")
 }

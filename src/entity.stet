@@ -6,7 +6,8 @@ import ./parameters { MediaType }
 import ./transfer { Encoded }
 import ./wire { fits_on_line, is_lines }
 
-// The fields that describe some content, and that content as it's sent.
+// The fields that describe some content, and that content as it's sent. `tree` tells proofs how
+// the body is nested.
 pub type Entity { fields: List<Field>, body: Text, pub readonly tree: ProofOnly<Part> }
   claim @tree.fields == @fields and @tree.body == @body and @tree.is_well_formed()
   claim is_lines(@body + "\r\n")
@@ -28,7 +29,6 @@ pub fn Entity.of_file(media_type: MediaType, bytes: [u8], labels: [Field]) -> En
   claim result.is_finished()
 
   if media_type.essence == "message/rfc822" and transfer.unencoded_message(bytes) is some(content) {
-    proof wire.one_more_line(content.text, "")
     return Entity.leaf(media_type.words, content, labels)
   }
 
@@ -40,9 +40,7 @@ pub fn Entity.of_file(media_type: MediaType, bytes: [u8], labels: [Field]) -> En
     media_type.words
   }
 
-  content = transfer.encode_file(bytes)
-  proof wire.one_more_line(content.text, "")
-  Entity.leaf(content_type, content, labels)
+  Entity.leaf(content_type, transfer.encode_file(bytes), labels)
 }
 
 fn Entity.leaf(content_type: [Word], take content: Encoded, labels: [Field]) -> Entity {
@@ -106,19 +104,12 @@ fn multipart_body(parts: [Text], boundary: Str) -> Text {
   claim is_lines(result) and is_lines(result + "\r\n")
 
   var out = ""
-  proof wire.no_lines()
-  for at, part in parts {
-    invariant out == grammar.delimited(parts[..at], boundary) and is_lines(out)
-    invariant places(parts[..at]) <= out.size
-
-    proof wire.one_more_line(out, "--" + boundary)
+  for part in parts {
     proof wire.lines_join(out + "--" + boundary + "\r\n", part + "\r\n")
     out.add("--{boundary}\r\n{part}\r\n")
   }
 
-  proof wire.one_more_line(out, "--" + boundary + "--")
   out.add("--{boundary}--\r\n")
-  proof wire.one_more_line(out, "")
   out
 }
 
@@ -129,19 +120,14 @@ pub fn Entity.written_after(self, outer_fields: [Field]) -> Text {
   claim if @is_finished() { is_lines(result) }
 
   var out = ""
-  proof wire.no_lines()
   for at, field in outer_fields + @fields {
     invariant out == grammar.header_text((outer_fields + @fields)[..at]) and is_lines(out)
 
-    proof wire.lines_join(out, field.text)
     out.add(field.text)
   }
 
   proof flat_map_join(outer_fields, @fields, field => field.text.bytes)
-  prove out == grammar.header_text(outer_fields) + grammar.header_text(@fields)
-  proof wire.one_more_line(out, "")
   proof wire.lines_join(out + "\r\n", @body + "\r\n")
-  proof if @is_finished() { wire.lines_join(out + "\r\n", @body) }
   out.add("\r\n")
   out.add(@body)
   out

@@ -65,7 +65,6 @@ pub fn Field.new(name: Word, words: [Word]) -> Field {
   claim if not name.has(':') { result.name() == name }
 
   var text = "{name}:", column = name.size + 1
-  proof wire.no_lines()
   proof wire.unfolds("", text)
   for at, word in words {
     invariant codec.without_line_breaks(text) == name + ":" + spaced(words[..at])
@@ -78,15 +77,12 @@ pub fn Field.new(name: Word, words: [Word]) -> Field {
       column = 0
     }
 
-    proof wire.grow_line(text, column, " " + word)
     proof wire.unfolds(text, " " + word)
     text.add(" {word}")
     column += 1 + word.size
   }
 
-  proof wire.close_line(text, column, "")
   proof wire.unfolds(text, "")
-  proof cut_join(name, ':', spaced(words))
   Field { text: text + "\r\n" }
 }
 
@@ -104,6 +100,4 @@ pub proof fn spaced_is_joined(words: [Word]) {
 pub proof fn spaced_starts_with_first(words: [Word]) {
   require not words.is_empty()
   claim spaced(words) == " " + words[0] + spaced(words[1..])
-
-  flat_map_join(words[..1], words[1..], word => " " + word)
 }

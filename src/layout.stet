@@ -23,7 +23,6 @@ const id_chars = ascii_set_where(c => '!' <= c <= '~' and not `()<>[]:;,\"`.has(
 pub fn content_of(draft: Visible, token: Str) -> Entity fails Problem {
   proved require token.size <= 32
   claim if succeeds { result.tree.contents() == promises.contents_for(draft) }
-
   claim if succeeds { result.is_finished() }
 
   has_text = not draft.text.is_empty()

@@ -108,10 +108,8 @@ fn quoted_printable(text: Str) -> Text {
 
   var out = ""
   lines = text.split_text("\r\n")
-  proof wire.no_lines()
   proof wire.lines_rejoin(text)
   for index, line in lines {
-    invariant is_lines(out) and has_no_trailing_blanks(out) and not ends_in_blank(out)
     invariant unquoted(out) is some(done)
       and done + (if index == lines.size { "\r\n" } else { "" })
         == lines[..index].flat_map(one => one + "\r\n")
@@ -142,7 +140,6 @@ fn add_printable_line(edit out: Text, line: [u8]) {
 
     // The last column is kept for the = of a soft line break.
     if column + size >= line_width {
-      proof wire.close_line(out, column, "=")
       proof decoding.line_breaks_unquoted(out)
       out.add("=\r\n")
       column = 0
@@ -150,13 +147,11 @@ fn add_printable_line(edit out: Text, line: [u8]) {
 
     spec before = out
     if is_literal { out.push(b) } else { add_escape(edit out, b) }
-    proof wire.grow_line(before, column, out.bytes[before.size..])
     prove unquoted(out.bytes[before.size..]) == some([b])
     proof decoding.unquoted_join(before, out.bytes[before.size..])
     column += size
   }
 
-  proof wire.close_line(out, column, "")
   proof wire.close_line(out, column, "=")
 }
 
@@ -187,14 +182,11 @@ fn base64_lines(bytes: [u8]) -> Text {
   proof codec.base64_round_trip(bytes, codec.base64_standard)
 
   var out = "", at = 0
-  proof wire.no_lines()
   while at < encoded.size {
-    invariant is_lines(out)
     invariant 0 <= at <= encoded.size and codec.without_line_breaks(out) == encoded.bytes[..at]
 
     end = min(at + line_width, encoded.size)
     proof wire.unfolds(out, encoded.bytes[at..end])
-    proof wire.one_more_line(out, encoded.bytes[at..end])
     out.add(encoded[at..end])
     out.add("\r\n")
     at = end

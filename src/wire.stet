@@ -15,6 +15,7 @@ pub spec fn is_lines(text: [u8]) -> Bool {
   }) and (every i in 0..text.size { ends_in_time(text, i) })
 }
 
+// A whole line has at most 1,000 bytes, so each is at most 999 before the next LF.
 spec fn ends_in_time(text: [u8], from: Int) -> Bool {
   any end in 0..text.size { from <= end <= from + 999 and text[end] == '\n' }
 }
@@ -24,32 +25,9 @@ pub spec fn fits_on_line(line: [u8]) -> Bool {
   line.size <= 998 and every b in line { b == '\t' or ' ' <= b <= '~' }
 }
 
-pub proof fn no_lines() { claim is_lines("") }
-
 pub proof fn lines_join(a: [u8], b: [u8]) {
   require is_lines(a), is_lines(b)
   claim is_lines(a + b)
-
-  prove every i in 0..a.size { ends_in_time(a + b, i) } by { prove ends_in_time(a, i) }
-  prove every i in a.size..a.size + b.size { ends_in_time(a + b, i) } by {
-    prove ends_in_time(b, i - a.size)
-    prove every end in 0..b.size { (a + b)[a.size + end] == b[end] }
-  }
-}
-
-pub proof fn one_line(line: [u8]) {
-  require fits_on_line(line)
-  claim is_lines(line + "\r\n")
-
-  prove (line + "\r\n")[line.size + 1] == '\n'
-}
-
-pub proof fn one_more_line(text: [u8], line: [u8]) {
-  require is_lines(text), fits_on_line(line)
-  claim is_lines(text + line + "\r\n")
-
-  one_line(line)
-  lines_join(text, line + "\r\n")
 }
 
 // True if the text is whole lines, and then `column` bytes of another.
@@ -59,18 +37,9 @@ pub spec fn has_open_line(text: [u8], column: Int) -> Bool {
     and fits_on_line(text[text.size - column..])
 }
 
-pub proof fn grow_line(text: [u8], column: Int, more: [u8]) {
-  require has_open_line(text, column), fits_on_line(more), column + more.size <= 998
-  claim has_open_line(text + more, column + more.size)
-
-  prove (text + more)[..text.size - column] == text[..text.size - column]
-}
-
 pub proof fn close_line(text: [u8], column: Int, end: [u8]) {
   require has_open_line(text, column), fits_on_line(end), column + end.size <= 998
   claim is_lines(text + end + "\r\n")
-
-  one_more_line(text[..text.size - column], text[text.size - column..] + end)
 }
 
 // The code checks text by splitting it at each CR LF.
@@ -80,21 +49,12 @@ pub proof fn split_lines(text: [u8]) {
   claim if text.is_empty() or text.ends_with("\r\n") { is_lines(text) }
   decreases text.size
 
-  no_lines()
   at = first_split_index(text, "\r\n", 0)
-  if at < 0 {
-    prove text.text_parts("\r\n")[0] == text
-    one_line(text)
-  } else {
+  if at >= 0 {
     line = text[..at]
     rest = text[at + 2..]
-    prove text.text_parts("\r\n") == [line] + rest.text_parts("\r\n")
-    prove text.text_parts("\r\n")[0] == line
-    prove text == line + "\r\n" + rest
     split_lines(rest)
-    one_line(line)
     lines_join(line + "\r\n", rest + "\r\n")
-    if rest.is_empty() or rest.ends_with("\r\n") { lines_join(line + "\r\n", rest) }
   }
 }
 
@@ -105,10 +65,7 @@ pub proof fn lines_rejoin(text: [u8]) {
   at = first_split_index(text, "\r\n", 0)
   if at >= 0 {
     rest = text[at + 2..]
-    prove text.text_parts("\r\n") == [text[..at]] + rest.text_parts("\r\n")
-    prove text == text[..at] + "\r\n" + rest
     lines_rejoin(rest)
-    flat_map_join([text[..at]], rest.text_parts("\r\n"), line => line + "\r\n")
   }
 }
 

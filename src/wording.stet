@@ -61,8 +61,6 @@ fn plain_words(text: Str, max_size: Int) -> List<Word>? {
 
   var words = List<Word>()
   for piece in text.split(' ') {
-    invariant words + _rest.remaining() == text.bytes.parts(' ')
-
     if piece.size > max_size { return none }
     words.push(try Word.of(piece))
   }
@@ -123,7 +121,6 @@ fn q_encoded(bytes: [u8]) -> Text {
   var out = ""
   for at, b in bytes {
     invariant unquoted(with_spaces(out)) == some(bytes[..at])
-    invariant not out.bytes.has(' ') and not out.bytes.has('?')
 
     spec before = out
     if b == ' ' {
@@ -136,7 +133,6 @@ fn q_encoded(bytes: [u8]) -> Text {
 
     spec added = out.bytes[before.size..]
     prove if added.size == 3 { with_spaces(added) == added }
-    prove unquoted(with_spaces(added)) == some([b])
     prove with_spaces(out) == with_spaces(before) + with_spaces(added)
     proof decoding.unquoted_join(with_spaces(before), with_spaces(added))
   }
