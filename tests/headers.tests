@@ -137,6 +137,17 @@ test "an application's own header is encoded only if it isn't ASCII" {
   expect parsed(with_header("X-Shop", "Le Café")).headers.get_text("X-Shop") == "Le Café"
 }
 
+test "an accented name in an application's own header leaves its address readable" {
+  sender = parsed(with_header("Sender", "Zoë Martin <zoe@example.org>")).headers.get("Sender")
+  expect mime.parse_mailboxes_strict(sender else panic("no Sender"))
+    == [mime.Mailbox { name: "Zoë Martin", address: "zoe@example.org" }]
+}
+
+test "an accent in an unsubscribe link is refused, since encoding would hide the link" {
+  links = "<https://example.com/stop?name=Zoë>, <mailto:stop@example.com>"
+  expect with_header("List-Unsubscribe", links) fails :invalid_header("List-Unsubscribe")
+}
+
 test "an application's own header can't be one that the composer writes, or a Bcc" {
   mailboxes = blank().to
   pictures: List<Picture> = [Picture { id: "a", media_type: "image/png", bytes: [] }]
