@@ -14,6 +14,7 @@
 5. Every attachment and picture decodes to exactly the bytes that I gave.
 6. The reader sees my subject, names and text as I wrote them, accents included.
 7. Any mail server can carry the message: it's ASCII, in lines of at most 998 bytes that end in CR LF.
+8. A mail program finds the addresses, links and ids that I put in a standard header of my own.
 
 ## Other rules
 - A message with no To and no Cc says `To: undisclosed-recipients:;`.

@@ -35,7 +35,9 @@ pub data Attachment {
 }
 
 // A header of the application's own, such as In-Reply-To or List-Unsubscribe. An ASCII value is
-// written as it is, with one space between its words. Any other is encoded, as a subject is.
+// written as it is, with one space between its words. Any other is encoded, as a subject is, unless
+// it's a standard header of addresses, links or ids. There, only the name in a value such as
+// Zoë <zoe@example.org> is encoded, and any other accent is refused.
 pub data Header { name: Text, value: Text }
 
 // What to send. `text` and `html` are two versions of the same body, and one that's empty is left
@@ -81,7 +83,8 @@ Problem is Shown {
       :invalid_media_type(text) => "{shown(text)} isn't a media type, such as image/png"
       :invalid_picture_id(id) => "{shown(id)} can't be a picture's id"
       :repeated_picture_id(id) => "two pictures have the id {shown(id)}"
-      :invalid_header(name) => "the header {shown(name)} is reserved, malformed or too long to fold"
+      :invalid_header(name) =>
+        "the header {shown(name)} is reserved or malformed, or can't be folded or encoded"
       :too_few_random_bytes => "a message needs {random_size} random bytes"
       :time_out_of_range => "a message's date has to be in the years 1900 to 9999"
     }

@@ -4,6 +4,7 @@ import ../mail_composer { Header, Mailbox, Problem }
 import ./address { Address }
 import ./date { date_words }
 import ./field { Field, Word, is_field_name }
+import ./own_value
 import ./promises { names_of }
 import ./visible { Visible }
 import ./wording
@@ -90,6 +91,6 @@ fn extra_field(header: Header) -> Field fails Problem {
 
   refuse_controls(header.value)
   name = Word.of(header.name) else fail :invalid_header(header.name)
-  words = wording.verbatim(header.value) else fail :invalid_header(header.name)
+  words = own_value.words(header.name, header.value) else fail :invalid_header(header.name)
   Field(name, words)
 }

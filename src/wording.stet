@@ -26,18 +26,6 @@ pub fn unstructured(text: Str) -> List<Word> {
   plain_words(text, max_word_size) else encoded_words(text)
 }
 
-// The words for a value that a program may parse, such as a list of ids or links. Encoding would
-// break that, so it's only for a value that isn't ASCII. Returns none if a word can't fit on a
-// line.
-pub fn verbatim(value: Str) -> List<Word>? {
-  if not value.bytes.is_ascii() { return encoded_words(value) }
-
-  var words = List<Word>()
-  for piece in value.words() { words.push(try Word.of(piece)) }
-
-  words
-}
-
 // The words for a person's name. It's quoted or encoded if it has punctuation, such as a comma or
 // an angle bracket, that a reader could take for another address.
 pub fn phrase(name: Str) -> List<Word> {

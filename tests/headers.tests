@@ -179,7 +179,7 @@ test explained {
   :invalid_media_type("a\n")  => `"a\n" isn't a media type, such as image/png`
   :invalid_picture_id("a\n")  => `"a\n" can't be a picture's id`
   :repeated_picture_id("a\n") => `two pictures have the id "a\n"`
-  :invalid_header("a\n")      => `the header "a\n" is reserved, malformed or too long to fold`
+  :invalid_header("a\n")      => `the header "a\n" is reserved or malformed, or can't be folded or encoded`
   :too_few_random_bytes       => "a message needs 16 random bytes"
   :time_out_of_range          => "a message's date has to be in the years 1900 to 9999"
 }

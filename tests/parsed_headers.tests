@@ -76,3 +76,21 @@ test "any accented name in quotes is accepted, and reads back beside its address
   expect mime.parse_mailboxes_strict(sent(each(with_names), value))
     == [mime.Mailbox { name, address: "di@x.test" }]
 }
+
+fn sender(value: Str) -> Text? {
+  sent("Sender", value).into_text() catch mail_composer.Problem(_) { none }
+}
+
+test sender {
+  " Zoë J. Martin<z@x.test> " => "=?utf-8?q?Zo=C3=AB_J=2E_Martin?= <z@x.test>"
+  `"Zoë" <z@x.test>`          => "=?utf-8?q?Zo=C3=AB?= <z@x.test>"
+  "Zoë"                       => none
+  "Zoë <z@x.test"             => none
+  "Zoë <z@x.test>>"           => none
+  "Zoë <zoë@x.test>"          => none
+  "jan@müller.de"             => none
+  "Martin, Zoë <z@x.test>"    => none
+  "a@x.test, Zoë <z@x.test>"  => none
+  `"A" <a@x>, "Zoë" <z@x>`    => none
+  `"Zoë\" <z@x.test>`         => none
+}
