@@ -5,6 +5,21 @@
   never in the message. If the application also puts that address in From, To, Cc, Reply-To or the
   text, as a sender who blind-copies herself does, it stays there, and is delivered to once. Nothing
   in the message shows that it was a blind copy too. Should one that's in To or Cc be refused?
+- **An attached message that isn't ASCII with CR LF,** such as one saved on Unix, is labeled
+  application/octet-stream. Its bytes are exact, but a mail program shows a file and not a forwarded
+  message. Should it be refused, or converted at the cost of its exact bytes?
+- **An attached message that's sent as it is** keeps any Bcc header of its own, and any spaces at
+  its lines' ends, which a relay may strip. Should such a message be refused, or sent in base64?
+- **A text file with accents and no charset,** such as a UTF-8 "text/csv", is ASCII to a reader, which
+  may show it garbled. Should it be labeled utf-8 when its bytes are valid UTF-8?
+- **A file's name may be a path or a disguise,** such as ../../.bashrc, or have a right-to-left mark
+  that hides its extension. It's sent as it's given. Should it be refused?
+- **An own header in ASCII may not read back as it's given.** `{"n": "a  b"}` loses a space, and a
+  reader decodes `=?utf-8?q?a=0D=0Ab?=`, though that starts no header. Should the first be kept
+  exactly? Encoding the second would stop an application from encoding a value itself.
+- **A field may be folded before its first word,** as a Message-ID is if the sender's domain has over
+  29 characters. RFC 5322 allows that, but Python 3.11 reads the value with a space before it. Should
+  such a line run past 76 characters instead?
 
 ## Rules that must always hold
 1. Nobody can tell from the message who got a blind copy.
@@ -19,6 +34,8 @@
 ## Other rules
 - A message with no To and no Cc says `To: undisclosed-recipients:;`.
 - Domains are written in lower case. Two addresses that differ in case before the @ are two recipients.
+- An IP address in square brackets is kept as it's spelled, and only its characters are checked. So
+  two spellings of one are two recipients.
 - A blind copy's name is ignored, so it's never refused.
 - An empty subject writes no Subject header.
 - A draft with no content at all is an empty plain text message.
@@ -31,7 +48,8 @@
 - A file's name is sent as it's given, even if it has a slash. An empty one is left out.
 - A file's media type and charset are never guessed. A parameter's value can't have a semicolon or a
   backslash.
-- An application's own header can't be Bcc, Resent-Bcc or one that the composer writes.
+- An application's own header can't be Bcc, Resent-Bcc or one that the composer writes. If its
+  value is ASCII, each run of spaces and tabs in it is sent as one space.
 - A line over 76 characters is written only for an attached message, or for a word that can't be
   folded, such as a long address or link. A word that can't fit in 998 is refused.
 - The date has to be in the years 1900 to 9999. Random bytes after the first 16 are ignored.
