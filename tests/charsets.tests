@@ -1,5 +1,5 @@
 // A reader takes a text file for ASCII unless its part names a charset.
-import mail_composer { Attachment, Draft }
+import mail_composer { Attachment, Draft, Picture }
 import extra/mime
 import ./helpers { blank, composed, parsed }
 
@@ -30,4 +30,82 @@ test "a file that has a charset, isn't text, is ASCII or isn't UTF-8 keeps its l
   expect is_labeled(attached("Zoë,3 €", given), given)
   expect is_labeled(attached("Zoe,3", "text/csv"), "text/csv")
   expect is_labeled(attached([0x5a, 0x6f, 0xeb], "text/csv"), "text/csv")
+}
+
+table Essence | text: Str          | is_text: Bool {
+  csv         | "text/csv"         | true
+  shouted     | " TEXT/X-Anything" | true
+  json        | "application/json" | false
+  look_alike  | "texts/plain"      | false
+  subtype     | "application/text" | false
+}
+
+// The starred forms are RFC 2231's.
+table Parameter | text: Str                      | is_charset: Bool {
+  other         | "header=absent"                | false
+  in_value      | `note="charset=x"`             | false
+  longer_name   | "charsets=x"                   | false
+  prefixed_name | "x-charset=x"                  | false
+  plain         | "charset=latin1"               | true
+  shouted       | `CharSet="us-ascii"`           | true
+  empty         | `charset=""`                   | true
+  encoded       | "charset*=us-ascii''latin1"    | true
+  sections      | "charset*0=lat; CHARSET*1=in1" | true
+}
+
+table Piece | bytes: [u8]        | is_utf8: Bool {
+  word      | "Zoe,3\r\n"        | true
+  accent    | "ë"                | true
+  emoji     | "🧾"               | true
+  mark      | "\u{feff}"         | true
+  latin1    | [0xeb]             | false
+  cut_off   | [0xe2, 0x82]       | false
+  surrogate | [0xed, 0xa0, 0x80] | false
+}
+
+type Parameters = List<Parameter> where it.size <= 2
+type Pieces = List<Piece> where it.size <= 3
+type Place = attachment | picture_in_html | picture_alone
+
+// The header of the part that holds the file.
+fn sent(place: Place, bytes: [u8], media_type: Str) -> mime.Headers {
+  var draft = blank()
+  if place == :attachment {
+    draft.attachments.push(Attachment { file_name: "a", bytes, media_type })
+  } else {
+    draft.pictures.push(Picture { id: "a", bytes, media_type })
+  }
+
+  if place == :picture_in_html { draft.html = "a" }
+
+  message = composed(draft)
+  root = parsed(message)
+  file = root.parts.last() else root
+  expect file.decoded_body_strict() == bytes
+  file.headers
+}
+
+test "any file has the label that it was given, and utf-8 just if its accents need that" (
+  parameters: Parameters,
+  pieces: Pieces,
+) {
+  essence = each(Essence.all)
+  given = essence.text + parameters.map(parameter => "; {parameter.text}").join("")
+  has_accents = pieces.all(piece => piece.is_utf8) and pieces.any(piece => piece != :word)
+  needs_charset =
+    essence.is_text and has_accents and not parameters.any(parameter => parameter.is_charset)
+
+  headers = sent(each(Place.all), pieces.flat_map(piece => copy piece.bytes), given)
+  label = given.replace(essence.text, essence.text.trim().lower_ascii())
+  expect headers.get_text("Content-Type")
+    == if needs_charset { "{label}; charset=utf-8" } else { label }
+}
+
+test "a text file gets its charset even if its type ends in the longest word that fits a line" {
+  size = each(981..=997)
+  given = each("text/{"x".repeat(size - 5)}", "text/csv; a={"x".repeat(size - 2)}")
+  as_given = mime.Headers.parse("Content-Type: {given}\r\n")
+  headers = sent(:attachment, "Zoë", given)
+  expect headers.content_type() == as_given.content_type()
+  expect headers.params("Content-Type") == as_given.params("Content-Type") + [("charset", "utf-8")]
 }
