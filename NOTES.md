@@ -10,8 +10,6 @@
   message. Should it be refused, or converted at the cost of its exact bytes?
 - **An attached message that's sent as it is** keeps any Bcc header of its own, and any spaces at
   its lines' ends, which a relay may strip. Should such a message be refused, or sent in base64?
-- **A text file with accents and no charset,** such as a UTF-8 "text/csv", is ASCII to a reader, which
-  may show it garbled. Should it be labeled utf-8 when its bytes are valid UTF-8?
 - **A file's name may be a path or a disguise,** such as ../../.bashrc, or have a right-to-left mark
   that hides its extension. It's sent as it's given. Should it be refused?
 - **An own header in ASCII may not read back as it's given.** `{"n": "a  b"}` loses a space, and a
@@ -30,6 +28,7 @@
 6. The reader sees my subject, names and text as I wrote them, accents included.
 7. Any mail server can carry the message: it's ASCII, in lines of at most 998 bytes that end in CR LF.
 8. A mail program finds the addresses, links and ids that I put in a standard header of my own.
+9. A UTF-8 text file that I attach without a charset reads back with its accents.
 
 ## Other rules
 - A message with no To and no Cc says `To: undisclosed-recipients:;`.
@@ -46,8 +45,8 @@
 - A picture's id needs no @, and has to differ from the others. The HTML isn't searched for `cid:`
   links, so a picture that it doesn't show is still sent.
 - A file's name is sent as it's given, even if it has a slash. An empty one is left out.
-- A file's media type and charset are never guessed. A parameter's value can't have a semicolon or a
-  backslash.
+- A file's media type is never guessed. A parameter's value can't have a semicolon or a backslash.
+- A charset in one of RFC 2231's forms, such as `charset*=` or `charset*0=`, counts as one that I gave.
 - An application's own header can't be Bcc, Resent-Bcc or one that the composer writes. If its
   value is ASCII, each run of spaces and tabs in it is sent as one space.
 - A line over 76 characters is written only for an attached message, or for a word that can't be

@@ -27,7 +27,8 @@ pub fn Mailbox.new(address: Str, name: Str = "") -> Mailbox { Mailbox { address,
 // A picture to show in the body. If its `id` is "logo", the HTML shows it by <img src="cid:logo">.
 pub data Picture { id: Text, media_type: Text, bytes: List<u8>, file_name: Text = "" }
 
-// A file to send. `media_type` may have parameters, as in "text/csv; charset=utf-8".
+// A file to send. `media_type` may have parameters, as in "text/csv; charset=windows-1252". A text
+// file with no charset is labeled utf-8 if its bytes are UTF-8 and not all ASCII.
 pub data Attachment {
   file_name: Text,
   bytes: List<u8>,

@@ -37,7 +37,7 @@ pub fn Entity.of_file(media_type: MediaType, bytes: [u8], labels: [Field]) -> En
   content_type: List<Word> = if media_type.has_parts() {
     ["application/octet-stream"]
   } else {
-    media_type.words
+    media_type.words_for(bytes)
   }
 
   Entity.leaf(content_type, transfer.encode_file(bytes), labels)

@@ -39,6 +39,28 @@ pub fn MediaType.has_parts(self) -> Bool {
   @essence.starts_with("multipart/") or @essence.starts_with("message/")
 }
 
+// The words that label a file of this type. A reader takes text with no charset for ASCII, so
+// UTF-8 with accents has to say what it is.
+pub fn MediaType.words_for(self, bytes: [u8]) -> List<Word> {
+  lacks_charset = @essence.starts_with("text/") and not @words.any(word => is_charset(word))
+  if not lacks_charset or bytes.is_ascii() or bytes.utf8() is none { return @words }
+
+  // If the last word fills a line, its semicolon goes on the next.
+  last = @words.size - 1
+  ended: List<Word> = if Word.of("{@words[last]};") is some(word) {
+    [word]
+  } else {
+    [@words[last], ";"]
+  }
+
+  @words[..last] + ended + ["charset=utf-8"]
+}
+
+// RFC 2231 puts a * after the name of a parameter that's encoded or split, as in charset*0=.
+fn is_charset(parameter: Str) -> Bool {
+  parameter.cut('=').0.cut('*').0.equals_no_case_ascii("charset")
+}
+
 fn is_token(text: Str) -> Bool {
   not text.is_empty() and text.bytes.all(b => token_chars.has(b))
 }
