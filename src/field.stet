@@ -64,6 +64,11 @@ pub fn Field.new(name: Word, words: [Word]) -> Field {
   claim result.line() == name + ":" + spaced(words)
   claim if not name.has(':') { result.name() == name }
 
+  // An id or a link that fits on a line with the name starts on that line.
+  claim if words.size > 0 and not words[0].starts_with("=?") {
+    if wire.fits_on_line(name + ": " + words[0]) { result.text.starts_with(name + ": " + words[0]) }
+  }
+
   var text = "{name}:", column = name.size + 1
   proof wire.unfolds("", text)
   for at, word in words {
