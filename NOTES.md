@@ -15,9 +15,6 @@
 - **An own header in ASCII may not read back as it's given.** `{"n": "a  b"}` loses a space, and a
   reader decodes `=?utf-8?q?a=0D=0Ab?=`, though that starts no header. Should the first be kept
   exactly? Encoding the second would stop an application from encoding a value itself.
-- **A field may be folded before its first word,** as a Message-ID is if the sender's domain has over
-  29 characters. RFC 5322 allows that, but Python 3.11 reads the value with a space before it. Should
-  such a line run past 76 characters instead?
 
 ## Rules that must always hold
 1. Nobody can tell from the message who got a blind copy.
@@ -29,6 +26,7 @@
 7. Any mail server can carry the message: it's ASCII, in lines of at most 998 bytes that end in CR LF.
 8. A mail program finds the addresses, links and ids that I put in a standard header of my own.
 9. A UTF-8 text file that I attach without a charset reads back with its accents.
+10. An id or a link that fits on a line with its header's name starts on that line.
 
 ## Other rules
 - A message with no To and no Cc says `To: undisclosed-recipients:;`.
@@ -49,6 +47,6 @@
 - A charset in one of RFC 2231's forms, such as `charset*=` or `charset*0=`, counts as one that I gave.
 - An application's own header can't be Bcc, Resent-Bcc or one that the composer writes. If its
   value is ASCII, each run of spaces and tabs in it is sent as one space.
-- A line over 76 characters is written only for an attached message, or for a word that can't be
-  folded, such as a long address or link. A word that can't fit in 998 is refused.
+- A line over 76 characters is written only for an attached message, or for one word, such as a long
+  address or link, which may follow its header's name. A word that can't fit in 998 is refused.
 - The date has to be in the years 1900 to 9999. Random bytes after the first 16 are ignored.

@@ -59,6 +59,7 @@ pub spec fn only_folds(text: [u8]) -> Bool {
 }
 
 // Writes the words with a space before each, and folds before any that doesn't fit on its line.
+// The first word may run past `fold_width`, unless it's encoded.
 pub fn Field.new(name: Word, words: [Word]) -> Field {
   claim result.text.starts_with("{name}:")
   claim result.line() == name + ":" + spaced(words)
@@ -75,7 +76,9 @@ pub fn Field.new(name: Word, words: [Word]) -> Field {
     invariant codec.without_line_breaks(text) == name + ":" + spaced(words[..at])
     invariant wire.has_open_line(text, column)
 
-    if column + 1 + word.size > fold_width {
+    // Some readers put a space before a value that starts on the line after its name.
+    width = if at == 0 and not word.starts_with("=?") { max_line_size } else { fold_width }
+    if column + 1 + word.size > width {
       proof wire.close_line(text, column, "")
       proof wire.unfolds(text, "")
       text.add("\r\n")

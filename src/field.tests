@@ -21,12 +21,12 @@ test "a word has no line break, accent or space at its ends" {
 
 test "a field isn't folded inside a word" {
   word = "a b".repeat(30)
-  expect Field("X", [word]).text == "X:\r\n {word}\r\n"
+  expect Field("X", [word, word]).text == "X: {word}\r\n {word}\r\n"
 }
 
 test "unfolding gives the words back" (sizes: List<u8>) {
   words = sizes.map(size => Word("x".repeat(Int(size) + 1)))
   text = Field("X", words).text
   expect text.replace("\r\n ", " ") == "X:{words.map(word => " {word}").join("")}\r\n"
-  expect text.lines().all(line => line.size <= 76 or line.words().count() == 1)
+  expect text.lines().all(line => line.size <= 76 or line.trim_prefix("X:").words().count() == 1)
 }

@@ -131,7 +131,7 @@ test "all of an application's own headers are written, in order, even if a name 
 
 test "an application's own header is encoded only if it isn't ASCII" {
   link = "<https://example.com/stop?{"x".repeat(200)}=?>"
-  expect with_header("List-Unsubscribe", link).text.contains("\r\nList-Unsubscribe:\r\n {link}\r\n")
+  expect with_header("List-Unsubscribe", link).text.contains("\r\nList-Unsubscribe: {link}\r\n")
   expect with_header("References", " <a@b> \t<c@d>").text
     .contains("\r\nReferences: <a@b> <c@d>\r\n")
   expect parsed(with_header("X-Shop", "Le Café")).headers.get_text("X-Shop") == "Le Café"

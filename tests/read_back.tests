@@ -185,7 +185,16 @@ fn expect_to_read_back(plan: Plan) {
   expect_header(root, plan)
   expect root.headers.get_text("Message-ID") == message.id
   expect leaves(root).map(content_read) == contents_planned(plan)
-  expect message.text.lines().all(line => line.size <= 76 or line.words().count() == 1)
+  expect message.text.lines().all(line => line.size <= 76 or is_one_word(line))
+}
+
+// A word that isn't encoded may follow its header's name.
+fn is_one_word(line: Str) -> Bool {
+  match line.words().list() {
+    [_] => true
+    [name, word] => line.starts_with(name) and name.ends_with(":") and not word.starts_with("=?")
+    else => false
+  }
 }
 
 test "a draft with a recipient is accepted, and all of it reads back" (plan: Plan) {
