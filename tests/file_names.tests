@@ -38,3 +38,32 @@ test "a subject or a person's name may have a direction override" {
   expect headers.get_text("Subject") == value
   expect headers.get_text("From") == "{value} <shop@example.com>"
 }
+
+// Each character that affects direction, and what changes the form that a name is written in.
+table Piece              | text: Str                          | is_refused: Bool {
+  word                   | "bill.pdf"                         | false
+  long_word              | "abcdefghijklmnopqrstuvwxyzabcdefghijklmnopqrstuvwxyzabcdefghijklm" | false
+  hebrew                 | "חשבונית"                          | false
+  marks                  | "\u{200e}\u{200f}\u{61c}"          | false
+  embeddings             | "\u{202a}\u{202b}\u{202c}"         | false
+  isolates               | "\u{2066}\u{2067}\u{2068}\u{2069}" | false
+  narrow_space           | "\u{202f}"                         | false
+  escaped                | "%E2%80%AE"                        | false
+  left_to_right_override | "\u{202d}"                         | true
+  right_to_left_override | "\u{202e}"                         | true
+  control                | "\u{1b}"                           | true
+}
+
+type Name = List<Piece> where 1 <= it.size <= 4
+
+test "any name reads back as it's given, or is refused for an override or a control" (
+  pieces: Name,
+) {
+  name = pieces.map(piece => piece.text).join("")
+  place = each(Place.all)
+  if pieces.any(piece => piece.is_refused) {
+    expect read_back(place, name) fails :control_character(name)
+  } else {
+    expect read_back(place, name) == name
+  }
+}
