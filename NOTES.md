@@ -10,8 +10,7 @@
   message. Should it be refused, or converted at the cost of its exact bytes?
 - **An attached message that's sent as it is** keeps any Bcc header of its own, and any spaces at
   its lines' ends, which a relay may strip. Should such a message be refused, or sent in base64?
-- **A file's name may be a path or a disguise,** such as ../../.bashrc, or have a right-to-left mark
-  that hides its extension. It's sent as it's given. Should it be refused?
+- **A file's name may be a path,** such as ../../.bashrc. It's sent as it's given. Should it be refused?
 - **An own header in ASCII may not read back as it's given.** `{"n": "a  b"}` loses a space, and a
   reader decodes `=?utf-8?q?a=0D=0Ab?=`, though that starts no header. Should the first be kept
   exactly? Encoding the second would stop an application from encoding a value itself.

@@ -113,6 +113,13 @@ fn disposition_field(disposition: Disposition, file_name: Str) -> Field fails Pr
   }
 
   refuse_controls(file_name)
+
+  // A direction override can show a name that ends in fdp.exe as if it ended in exe.pdf. Other
+  // direction marks occur in ordinary Hebrew and Arabic names.
+  if file_name.contains("\u{202d}") or file_name.contains("\u{202e}") {
+    fail :control_character(file_name)
+  }
+
   words = disposition_words(disposition, file_name)
 
   // The disposition is the first word. Without this step, the proof takes a long search.
