@@ -1,20 +1,5 @@
 # Notes
 
-## Open questions
-- **An address that's both a blind copy and visible.** SPEC.md says that blind copy recipients are
-  never in the message. If the application also puts that address in From, To, Cc, Reply-To or the
-  text, as a sender who blind-copies herself does, it stays there, and is delivered to once. Nothing
-  in the message shows that it was a blind copy too. Should one that's in To or Cc be refused?
-- **An attached message that isn't ASCII with CR LF,** such as one saved on Unix, is labeled
-  application/octet-stream. Its bytes are exact, but a mail program shows a file and not a forwarded
-  message. Should it be refused, or converted at the cost of its exact bytes?
-- **An attached message that's sent as it is** keeps any Bcc header of its own, and any spaces at
-  its lines' ends, which a relay may strip. Should such a message be refused, or sent in base64?
-- **A file's name may be a path,** such as ../../.bashrc. It's sent as it's given. Should it be refused?
-- **An own header in ASCII may not read back as it's given.** `{"n": "a  b"}` loses a space, and a
-  reader decodes `=?utf-8?q?a=0D=0Ab?=`, though that starts no header. Should the first be kept
-  exactly? Encoding the second would stop an application from encoding a value itself.
-
 ## Rules that must always hold
 1. Nobody can tell from the message who got a blind copy.
 2. Everyone I address gets the message once, and nobody else gets it.
@@ -29,6 +14,7 @@
 
 ## Other rules
 - A message with no To and no Cc says `To: undisclosed-recipients:;`.
+- An address in Bcc that I also show elsewhere stays where I showed it, and is delivered to once.
 - Domains are written in lower case. Two addresses that differ in case before the @ are two recipients.
 - An IP address in square brackets is kept as it's spelled, and only its characters are checked. So
   two spellings of one are two recipients.
@@ -41,11 +27,14 @@
   with stray dots before the @, such as a..b@docomo.ne.jp, is put in quotes, in the delivery list too.
 - A picture's id needs no @, and has to differ from the others. The HTML isn't searched for `cid:`
   links, so a picture that it doesn't show is still sent.
-- A file's name is sent as it's given, even if it has a slash. An empty one is left out.
+- A file's name is sent as it's given, even if it has slashes or dots. An empty one is left out.
+- An attached message keeps its exact bytes, with any Bcc header of its own and any spaces at its
+  lines' ends. One that can't be sent as it is goes as application/octet-stream.
 - A file's media type is never guessed. A parameter's value can't have a semicolon or a backslash.
 - A charset in one of RFC 2231's forms, such as `charset*=` or `charset*0=`, counts as one that I gave.
 - An application's own header can't be Bcc, Resent-Bcc or one that the composer writes. If its
-  value is ASCII, each run of spaces and tabs in it is sent as one space.
+  value is ASCII, each run of spaces and tabs in it is sent as one space, and it may hold words
+  that I encoded myself.
 - A line over 76 characters is written only for an attached message, or for one word, such as a long
   address or link, which may follow its header's name. A word that can't fit in 998 is refused.
 - The date has to be in the years 1900 to 9999. Random bytes after the first 16 are ignored.

@@ -68,6 +68,12 @@ test "an attached message keeps its name, its folds and its longest lines" {
   expect found.headers.file_name() == "a b"
 }
 
+test "an attached message keeps a Bcc header of its own, which adds no recipient" {
+  inner = "Bcc: bo@x.test \r\n\r\nHi \r\n"
+  message = with_files([file(inner, "message/rfc822")])
+  expect parsed(message).parts[1].body == inner.bytes and message.recipients == ["ann@x.test"]
+}
+
 test "any other type that holds parts goes as plain bytes" {
   media_type = each("message/global", "message/delivery-status", "multipart/signed")
   root = parsed(with_files([file("A: b\r\n\r\n", media_type)]))

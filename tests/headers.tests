@@ -40,6 +40,13 @@ test "blind copies leave no trace in the message" {
   expect copied.text == composed(blank()).text
 }
 
+test "a blind copy that's also shown stays where it's shown, and is delivered to once" {
+  shown = with_mailbox(each(Role.from, :reply_to, :to, :cc), Mailbox("bo@x.test"))
+  message = composed(Draft { ..shown, bcc: [Mailbox("bo@x.test")] })
+  expect message.text == composed(shown).text and message.text.contains(": bo@x.test\r\n")
+  expect message.recipients.count(address => address == "bo@x.test") == 1
+}
+
 test "a message with only blind copies names nobody" {
   message = composed(Draft { ..blank(), to: [], bcc: [Mailbox("bo@x.test")] })
   expect parsed(message).headers.get_text("To") == "undisclosed-recipients:;"
@@ -135,6 +142,11 @@ test "an application's own header is encoded only if it isn't ASCII" {
   expect with_header("References", " <a@b> \t<c@d>").text
     .contains("\r\nReferences: <a@b> <c@d>\r\n")
   expect parsed(with_header("X-Shop", "Le Café")).headers.get_text("X-Shop") == "Le Café"
+}
+
+test "an application's own header may hold words that it encoded itself" {
+  expect with_header("X-Shop", "Le  =?utf-8?q?Caf=C3=A9?=").text
+    .contains("\r\nX-Shop: Le =?utf-8?q?Caf=C3=A9?=\r\n")
 }
 
 test "an accented name in an application's own header leaves its address readable" {
