@@ -37,6 +37,16 @@ fn large_files() {
   confirm(found == [bytes, bytes], "large files")
 }
 
+// The only accent is at the end, so all of the file is read to find its charset.
+fn large_text_file() {
+  bytes = ("Zoe,3\n".repeat(50 * megabyte / 6) + "€").into_bytes()
+  attachments: List<Attachment> = [Attachment { file_name: "a", media_type: "text/csv", bytes }]
+  message = timed("large text file", Draft { ..blank(), attachments })
+  root = parsed(message)
+  confirm(root.headers.param_strict("Content-Type", "charset") == "utf-8", "the charset")
+  confirm(root.decoded_body_strict() == bytes, "large text file")
+}
+
 fn long_text() {
   text = "Votre reçu du mois. ".repeat(megabyte / 2)
   subject = text.first_bytes(megabyte)
@@ -61,6 +71,7 @@ fn guessed_boundaries() {
 
 fn main() {
   large_files()
+  large_text_file()
   long_text()
   many_items()
   guessed_boundaries()
