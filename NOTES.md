@@ -11,6 +11,10 @@
 8. A mail program finds the addresses, links and ids that I put in a standard header of my own.
 9. A UTF-8 text file that I attach without a charset reads back with its accents.
 10. An id or a link that fits on a line with its header's name starts on that line.
+11. A reply adds only people whom the received message openly names, never its blind copies and never me.
+12. Nothing in a received message can put another header in my reply, or markup in my HTML.
+13. A reply drops nobody silently: an address that it would add but can't read or send to is refused.
+14. All that I put in a draft stays in the reply.
 
 ## Other rules
 - A message with no To and no Cc says `To: undisclosed-recipients:;`.
@@ -38,3 +42,16 @@
 - A line over 76 characters is written only for an attached message, or for one word, such as a long
   address or link, which may follow its header's name. A word that can't fit in 998 is refused.
 - The date has to be in the years 1900 to 9999. Random bytes after the first 16 are ignored.
+- A received address header can't be read if it has a `<` with no `>`, two addresses with no comma
+  between them, an address with an unclosed quote or comment in it, or another header after a lone
+  CR. It's refused only if the reply would take recipients from it, and the problem holds its text.
+- An unquoted word in a received name is taken for a second address if it has an @ and then a dot, as
+  in `bo@x.test Ann <ann@x.test>`, unless that header names the same address.
+- A received `<>` with no name is nobody, so `From: <>` is no From address. With a name, it's an
+  address that can't be sent to.
+- The addresses that I list as mine are only compared, so one that can't be sent to isn't refused.
+- A received id that's folded is joined up again. One with any other space in it is ignored, and so is
+  one in a comment or in quotes. Of several ids in a Message-ID, the first counts.
+- A received part is an attachment if it has a file's name, or any disposition but inline. So is all
+  that's inside it.
+- A received Date that's empty counts as none.
