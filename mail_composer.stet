@@ -3,6 +3,8 @@
 // Fill in a Draft, and pass it to `compose` with the time and some random bytes. That returns the
 // message's text, and the list of addresses to deliver it to. Nothing here reads a clock, a file or
 // the network, so the same arguments always give the same message.
+//
+// To answer a received message, have `reply` fill in the draft first.
 
 pub module
 
@@ -12,6 +14,7 @@ import ./src/address { Address }
 import ./src/headers
 import ./src/layout
 import ./src/promises { Reading }
+import ./src/received { Received }
 import ./src/visible { Visible }
 import ./src/wire
 
@@ -74,6 +77,7 @@ pub type Problem =
   | invalid_header(Text)
   | too_few_random_bytes
   | time_out_of_range
+  | no_from_address
 
 Problem is Shown {
   fn text(self) -> Text {
@@ -88,6 +92,7 @@ Problem is Shown {
         "the header {shown(name)} is reserved or malformed, or can't be folded or encoded"
       :too_few_random_bytes => "a message needs {random_size} random bytes"
       :time_out_of_range => "a message's date has to be in the years 1900 to 9999"
+      :no_from_address => "the received message has no From address"
     }
   }
 }
@@ -129,6 +134,21 @@ pub fn compose(draft: Draft, now: Moment, random: [u8], utc_offset: time.Offset 
 
   (text, id) = text_and_id(Visible.of(draft), now, random, utc_offset)
   Message { text, id, sender: headers.address_of(draft.from).text, recipients }
+}
+
+// Fills in `draft` as a reply to the message whose bytes are `received`. All that the draft has
+// stays.
+pub fn reply(received: [u8], take draft: Draft) -> Draft fails Problem {
+  original = Received.parse(received)
+  var filled = draft
+  if filled.subject.is_empty() { filled.subject = reply_subject(original.subject) }
+
+  filled
+}
+
+fn reply_subject(subject: Str) -> Text {
+  if subject.is_empty() { return "Re:" }
+  if subject.bytes.starts_with_no_case_ascii("re:") { subject } else { "Re: {subject}" }
 }
 
 fn text_and_id(draft: Visible, now: Moment, random: [u8], utc_offset: time.Offset) -> (Text, Text)
