@@ -15,6 +15,7 @@ import ./src/headers
 import ./src/layout
 import ./src/promises { Reading }
 import ./src/received { Received }
+import ./src/recipients as reply_recipients
 import ./src/visible { Visible }
 import ./src/wire
 
@@ -66,7 +67,12 @@ pub data Draft {
 // - `recipients`: the addresses for RCPT TO, each once. Blind copies are only here.
 pub data Message { text: Text, id: Text, sender: Text, recipients: List<Text> }
 
-// Why a draft was refused. A case that holds text has the value that was at fault.
+// Who a reply is for. `everyone` is "reply to all", which also copies the message's other
+// recipients.
+pub type Audience = sender | everyone
+
+// Why a draft or a received message was refused. A case that holds text has the value that was at
+// fault.
 pub type Problem =
   | no_recipients
   | invalid_address(Text)
@@ -137,10 +143,20 @@ pub fn compose(draft: Draft, now: Moment, random: [u8], utc_offset: time.Offset 
 }
 
 // Fills in `draft` as a reply to the message whose bytes are `received`. All that the draft has
-// stays.
-pub fn reply(received: [u8], take draft: Draft) -> Draft fails Problem {
+// stays. The reply is never addressed to the draft's From or Reply-To, or to `own_addresses`, which
+// are bare addresses, such as sales@example.com.
+pub fn reply(
+  received: [u8],
+  take draft: Draft,
+  own_addresses: [Text] = [],
+  audience: Audience = :sender,
+) -> Draft fails Problem {
   original = Received.parse(received)
+  added = reply_recipients.added_to(draft, original, own_addresses, audience)
+
   var filled = draft
+  filled.to += added.to
+  filled.cc += added.cc
   if filled.subject.is_empty() { filled.subject = reply_subject(original.subject) }
 
   filled

@@ -5,7 +5,13 @@ import extra/mime
 import ../mail_composer { Mailbox, Problem }
 import ./received_field { mailboxes_in, on_one_line }
 
-pub data Received { from: List<Mailbox>, subject: Text }
+pub data Received {
+  from: List<Mailbox>,
+  reply_to: List<Mailbox>,
+  to: List<Mailbox>,
+  cc: List<Mailbox>,
+  subject: Text,
+}
 
 // Anything that's cut from a header could be a recipient, so its size has no limit. Nesting keeps
 // the parser's limit, since each level of attached messages costs another pass.
@@ -17,7 +23,13 @@ pub fn Received.parse(bytes: [u8]) -> Received fails Problem {
   from = mailboxes(message, "From")
   if from.all(mailbox => mailbox.address.is_empty()) { fail :no_from_address }
 
-  Received { from, subject: header_text(message, "Subject") }
+  Received {
+    from,
+    reply_to: mailboxes(message, "Reply-To"),
+    to: mailboxes(message, "To"),
+    cc: mailboxes(message, "Cc"),
+    subject: header_text(message, "Subject"),
+  }
 }
 
 fn mailboxes(message: mime.Part, name: Str) -> List<Mailbox> {

@@ -16,5 +16,17 @@ pub fn on_one_line(text: Str) -> Text {
 // The people in a field such as To, with each group's members in its place. Their addresses aren't
 // checked here, since only those that a reply adds have to be valid.
 pub fn mailboxes_in(value: [u8]) -> List<Mailbox> {
-  mime.parse_mailboxes_lossy(value).map(one => Mailbox(one.address, on_one_line(one.name)))
+  mime.parse_mailboxes_lossy(value)
+    .map(one => Mailbox(without_quotes(one.address), on_one_line(one.name)))
+    .filter(mailbox => mailbox != Mailbox(""))
+}
+
+// Removes the quotes round the part before the @. The composer puts back any that are needed.
+pub fn without_quotes(address: Str) -> Text {
+  (local_part, rest) = address.cut_last('@')
+  if rest is some(domain) and local_part.strip_prefix(`"`)?.strip_suffix(`"`) is some(bare) {
+    return "{bare}@{domain}"
+  }
+
+  address
 }
