@@ -15,10 +15,83 @@ pub fn on_one_line(text: Str) -> Text {
 
 // The people in a field such as To, with each group's members in its place. Their addresses aren't
 // checked here, since only those that a reply adds have to be valid.
+//
+// If the field can't be read in full, the list ends with a mailbox whose address is the field's
+// whole text. That's never valid, so a reply that needs the field is refused.
 pub fn mailboxes_in(value: [u8]) -> List<Mailbox> {
-  mime.parse_mailboxes_lossy(value)
+  found = mime.parse_mailboxes_lossy(value)
     .map(one => Mailbox(without_quotes(one.address), on_one_line(one.name)))
     .filter(mailbox => mailbox != Mailbox(""))
+  if is_misread(value, found) { found + [Mailbox(value.utf8_lossy())] } else { found }
+}
+
+// The parser makes what it can of a malformed field. This is true if that may have lost an address,
+// or made one up.
+fn is_misread(value: [u8], found: [Mailbox]) -> Bool {
+  _ = mime.parse_mailboxes_strict(value) catch _ { return true }
+
+  // If a quote or a comment isn't closed, the parser reads each " and ( as an apostrophe.
+  syntax = without_asides(value)
+  if syntax is none and found.any(mailbox => mailbox.address.has('\'')) { return true }
+
+  addresses = Set.of(found.map(mailbox => word_key(mailbox.address)))
+  (syntax else copy value)
+    .split_where(b => b is ',' | ';')
+    .any(entry => hides_more(entry, addresses))
+}
+
+// True if the text between two commas has an address that isn't one of `addresses`, or a header.
+fn hides_more(entry: [u8], addresses: Set<List<u8>>) -> Bool {
+  // Some programs end a line at a lone CR, so what looks like a group after one may be a Bcc
+  // header.
+  if entry.cut('\r').1 is some(next_line) and next_line.has(':') { return true }
+
+  if entry.cut('>').1 is some(after) and (after.has('<') or after.has('@')) { return true }
+
+  entry.cut('<').0
+    .split_where(b => b.is_space() or b is ':' | '>')
+    .any(word => looks_like_address(word) and not addresses.has(word_key(word)))
+}
+
+// A name such as Support@Acme isn't taken for an address, and nor is an encoded word.
+fn looks_like_address(word: [u8]) -> Bool {
+  (local_part, rest) = word.cut('@')
+  not local_part.is_empty()
+    and not word.starts_with("=?")
+    and rest is some(domain)
+    and domain.has('.')
+}
+
+// Some programs repeat an address as its own name, in apostrophes or in another letter case.
+fn word_key(word: [u8]) -> List<u8> { word.trim_chars("'").lower_ascii() }
+
+// The value without the comments and quoted strings that are outside angle brackets, since any
+// punctuation may be in those. Returns none if one of them isn't closed.
+fn without_asides(value: [u8]) -> List<u8>? {
+  var kept = List<u8>(), comment_depth = 0
+  var is_quoted = false, is_bracketed = false, is_escaped = false
+  for b in value {
+    if is_quoted or comment_depth > 0 {
+      if not is_escaped {
+        if is_quoted {
+          is_quoted = b != '"'
+        } else {
+          comment_depth += Int(b == '(') - Int(b == ')')
+        }
+      }
+
+      is_escaped = b == '\\' and not is_escaped
+    } else if b == '"' and not is_bracketed {
+      is_quoted = true
+    } else if b == '(' and not is_bracketed {
+      comment_depth = 1
+    } else {
+      if b is '<' | '>' { is_bracketed = b == '<' }
+      kept.push(b)
+    }
+  }
+
+  if is_quoted or comment_depth > 0 { none } else { kept }
 }
 
 // Removes the quotes round the part before the @. The composer puts back any that are needed.

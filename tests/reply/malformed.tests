@@ -1,0 +1,76 @@
+// A lenient parser reads a malformed header of addresses without complaint, and may lose someone.
+import mail_composer { reply }
+import ./samples { answer, from_zoe }
+
+// The addresses that a reply to all takes from this Cc, or none if it's refused.
+fn copied(cc: Str) -> Text? {
+  draft = reply(from_zoe(["To", "Cc: {cc}"]), answer(), audience: :everyone) catch problem {
+    expect problem is :invalid_address(_)
+    return none
+  }
+
+  draft.cc.map(mailbox => mailbox.address).join(" ")
+}
+
+test "a header that may hide or invent someone is refused, only if it's needed" {
+  value = each(
+    "a@x.test, Bo <b@x.test",
+    "Ann <a@x.test> Bo <b@x.test>",
+    "<a@x><b@x>",
+    "<a@x.test,> <b@x.test>",
+    "<a@x.test> b@x.test",
+    "a@x.test Bo <b@x.test>",
+    "a@x.test: b@x.test;",
+    `"a@x, b@x`,
+    "(a@x",
+    "a@x.test,\rBcc: boss@x.test",
+  )
+  expect reply(from_zoe(["Cc: {value}"]), answer(), audience: :everyone) fails :invalid_address(_)
+  expect reply(from_zoe(["Cc: {value}"]), answer()) succeeds
+
+  expect reply(from_zoe(["{each("From", "Reply-To")}: {value}"]), answer()) fails :invalid_address(
+    value
+  )
+  expect reply(from_zoe(["From: {value}", "Reply-To: c@x"]), answer()) succeeds
+}
+
+// These are odd, but have only one meaning.
+test copied {
+  "Lee, Ann <a@x.test>"                               => "a@x.test"
+  "a@x.test; b@x.test,, "                             => "a@x.test b@x.test"
+  "A@x.test <a@x.test>, 'b@x.test' <b@x.test>"        => "a@x.test b@x.test"
+  "Support@Acme <a@x.test>"                           => "a@x.test"
+  "=?utf-8?q?b@x.test?= <a@x.test>"                   => "a@x.test"
+  `"b@x.test \" <c@x.test>" <a@x.test>`               => "a@x.test"
+  `a@x.test (or (ask) \) <b@x.test>)`                 => "a@x.test"
+  `Pete(a \) b) <pete(his account)@x.test(his.host)>` => "pete@x.test"
+  `O"Neil <a@x.test>`                                 => "a@x.test"
+  `"O'Neil" <o'neil@x.test>, "a+b"@x.test`            => "o'neil@x.test a+b@x.test"
+  "<@relay.test,@r.test:a@x.test>"                    => "a@x.test"
+  "a@[192.0.2.1], b@[IPv6:::ffff:192.0.2.1]"          => "a@[192.0.2.1] b@[IPv6:::ffff:192.0.2.1]"
+  "jan@Müller.de"                                     => "jan@Müller.de"
+  "undisclosed-recipients:;"                          => ""
+}
+
+table Piece | text: Str {
+  ann       | " ann@x.test "
+  bo        | " <bo@x.test> "
+  cy        | " <cy@x.test> "
+  word      | "Lee"
+  comma     | ","
+  colon     | ":"
+  semicolon | ";"
+  open      | "<"
+  close     | ">"
+  quoted    | `"a, <e@x.test>"`
+  comment   | "(b: e@x.test)"
+  blind     | "\rBcc: boss@x.test"
+}
+
+type Line = List<Piece> where it.size <= 8
+
+test "any header is refused, or gives exactly the people that it openly names" (line: Line) {
+  found = copied(line.map(piece => piece.text).join("")) else return
+  named = line.filter(piece => piece is :ann | :bo | :cy).map(piece => "{piece.name}@x.test")
+  expect found.words().list().sorted().join(" ") == Set.of(named).keys().sorted().join(" ")
+}
