@@ -16,6 +16,7 @@ import ./src/layout
 import ./src/promises { Reading }
 import ./src/received { Received }
 import ./src/recipients as reply_recipients
+import ./src/thread
 import ./src/visible { Visible }
 import ./src/wire
 
@@ -152,11 +153,13 @@ pub fn reply(
   audience: Audience = :sender,
 ) -> Draft fails Problem {
   original = Received.parse(received)
+  thread_headers = thread.headers_after(draft.headers, original)
   added = reply_recipients.added_to(draft, original, own_addresses, audience)
 
   var filled = draft
   filled.to += added.to
   filled.cc += added.cc
+  filled.headers += thread_headers
   if filled.subject.is_empty() { filled.subject = reply_subject(original.subject) }
 
   filled

@@ -3,7 +3,8 @@
 import system
 import extra/mime
 import ../mail_composer { Mailbox, Problem }
-import ./received_field { mailboxes_in, on_one_line }
+import ./field { Word }
+import ./received_field { ids_in, mailboxes_in, on_one_line }
 
 pub data Received {
   from: List<Mailbox>,
@@ -11,6 +12,9 @@ pub data Received {
   to: List<Mailbox>,
   cc: List<Mailbox>,
   subject: Text,
+  message_ids: List<Word>,
+  in_reply_to: List<Word>,
+  references: List<Word>,
 }
 
 // Anything that's cut from a header could be a recipient, so its size has no limit. Nesting keeps
@@ -29,11 +33,20 @@ pub fn Received.parse(bytes: [u8]) -> Received fails Problem {
     to: mailboxes(message, "To"),
     cc: mailboxes(message, "Cc"),
     subject: header_text(message, "Subject"),
+    message_ids: ids(message, "Message-ID"),
+    in_reply_to: ids(message, "In-Reply-To"),
+    references: ids(message, "References"),
   }
 }
 
 fn mailboxes(message: mime.Part, name: Str) -> List<Mailbox> {
   mailboxes_in(message.headers.get(name) else [])
+}
+
+fn ids(message: mime.Part, name: Str) -> List<Word> {
+  fields = message.headers.fields()
+  found = fields.first_where(one => one.name.equals_no_case_ascii(name)) else return []
+  ids_in(found.value)
 }
 
 fn header_text(message: mime.Part, name: Str) -> Text {

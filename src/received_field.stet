@@ -1,6 +1,7 @@
 // Reads the value of one field of a received message. Its sender could have written anything there.
 import extra/mime
 import ../mail_composer { Mailbox }
+import ./field { Word }
 
 // Turns each control character into a space, and drops the spaces at the ends.
 pub fn on_one_line(text: Str) -> Text {
@@ -64,6 +65,21 @@ fn looks_like_address(word: [u8]) -> Bool {
 
 // Some programs repeat an address as its own name, in apostrophes or in another letter case.
 fn word_key(word: [u8]) -> List<u8> { word.trim_chars("'").lower_ascii() }
+
+// The ids that can be sent on, from a value that's still folded. mime.parse_message_ids would drop
+// the spaces and parentheses inside one, and so give an id that no message has.
+pub fn ids_in(folded: [u8]) -> List<Word> {
+  // Some programs fold in the middle of a long id.
+  value = folded.split('\n').list().flat_map(line => line.trim())
+  (without_asides(value) else value).split('<').list()[1..].filter_map(id_before_bracket)
+}
+
+fn id_before_bracket(text: [u8]) -> Word? {
+  (id, rest) = text.cut('>')
+  if rest is none or id.is_empty() or id.has(' ') { return none }
+
+  Word.of("<{try id.utf8()}>")
+}
 
 // The value without the comments and quoted strings that are outside angle brackets, since any
 // punctuation may be in those. Returns none if one of them isn't closed.

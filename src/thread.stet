@@ -1,0 +1,29 @@
+// The headers that a mail program uses to put a reply in its thread.
+import ../mail_composer { Header, Problem }
+import ./field { Word }
+import ./received { Received }
+
+const max_references = 20
+
+// The headers that follow the draft's `own`.
+pub fn headers_after(own: [Header], received: Received) -> List<Header> fails Problem {
+  for header in own {
+    if header.name.lower_ascii() is "in-reply-to" | "references" {
+      fail :invalid_header(header.name)
+    }
+  }
+
+  uses_in_reply_to = received.references.is_empty() and received.in_reply_to.size == 1
+  ancestors = if uses_in_reply_to { received.in_reply_to } else { received.references }
+  parent = received.message_ids.first_items(1)
+  header_of("In-Reply-To", parent) + header_of("References", shortened(ancestors + parent))
+}
+
+// The first id names the whole thread, and the last ones place the reply in it.
+fn shortened(ids: [Word]) -> List<Word> {
+  if ids.size <= max_references { ids } else { ids[..1] + ids.last_items(max_references - 1) }
+}
+
+fn header_of(name: Str, ids: [Word]) -> List<Header> {
+  if ids.is_empty() { [] } else { [Header { name, value: ids.join(" ") }] }
+}
