@@ -14,6 +14,7 @@ import ./src/address { Address }
 import ./src/headers
 import ./src/layout
 import ./src/promises { Reading }
+import ./src/quotation { Quotation }
 import ./src/received { Received }
 import ./src/recipients as reply_recipients
 import ./src/thread
@@ -145,12 +146,14 @@ pub fn compose(draft: Draft, now: Moment, random: [u8], utc_offset: time.Offset 
 
 // Fills in `draft` as a reply to the message whose bytes are `received`. All that the draft has
 // stays. The reply is never addressed to the draft's From or Reply-To, or to `own_addresses`, which
-// are bare addresses, such as sales@example.com.
+// are bare addresses, such as sales@example.com. With `quote`, each body that isn't empty gains
+// the received text.
 pub fn reply(
   received: [u8],
   take draft: Draft,
   own_addresses: [Text] = [],
   audience: Audience = :sender,
+  quote: Bool = true,
 ) -> Draft fails Problem {
   original = Received.parse(received)
   thread_headers = thread.headers_after(draft.headers, original)
@@ -161,6 +164,11 @@ pub fn reply(
   filled.cc += added.cc
   filled.headers += thread_headers
   if filled.subject.is_empty() { filled.subject = reply_subject(original.subject) }
+
+  if quote and Quotation.of(original) is some(quotation) {
+    if not filled.text.is_empty() { filled.text = quotation.added_to_text(filled.text) }
+    if not filled.html.is_empty() { filled.html = quotation.added_to_html(filled.html) }
+  }
 
   filled
 }

@@ -12,10 +12,12 @@ pub data Received {
   to: List<Mailbox>,
   cc: List<Mailbox>,
   subject: Text,
+  date: Text,
   message_ids: List<Word>,
   in_reply_to: List<Word>,
   references: List<Word>,
-}
+  text: Text,
+} where not from.is_empty()
 
 // Anything that's cut from a header could be a recipient, so its size has no limit. Nesting keeps
 // the parser's limit, since each level of attached messages costs another pass.
@@ -33,9 +35,11 @@ pub fn Received.parse(bytes: [u8]) -> Received fails Problem {
     to: mailboxes(message, "To"),
     cc: mailboxes(message, "Cc"),
     subject: header_text(message, "Subject"),
+    date: header_text(message, "Date"),
     message_ids: ids(message, "Message-ID"),
     in_reply_to: ids(message, "In-Reply-To"),
     references: ids(message, "References"),
+    text: first_text(message) else "",
   }
 }
 
@@ -51,4 +55,37 @@ fn ids(message: mime.Part, name: Str) -> List<Word> {
 
 fn header_text(message: mime.Part, name: Str) -> Text {
   on_one_line(message.headers.get_text(name) else "")
+}
+
+// The first plain text that's neither an attachment nor inside an attached message.
+fn first_text(entity: mime.Part) -> Text? {
+  if is_attachment(entity.headers) { return none }
+
+  // This leaves out any file that's uuencoded in the text.
+  if entity.headers.content_type() == "text/plain" {
+    return entity.body_parts("text/plain").map(piece => piece.text_lossy()).join("")
+  }
+
+  // An attached message has parts too.
+  if not entity.is_multipart { return none }
+
+  for inner in entity.parts {
+    if first_text(inner) is some(text) { return text }
+  }
+
+  none
+}
+
+// RFC 2183 has a reader take any disposition that it doesn't know for an attachment. Some programs
+// mark a file as inline, and then only its name tells it from a body.
+fn is_attachment(header: mime.Headers) -> Bool {
+  disposition = header.get("Content-Disposition") else []
+  (not disposition.is_empty() and not disposition.starts_with_no_case_ascii("inline"))
+    or has_parameter(header, "Content-Disposition", "filename")
+    or has_parameter(header, "Content-Type", "name")
+}
+
+fn has_parameter(header: mime.Headers, field_name: Str, name: Str) -> Bool {
+  value = header.param_strict(field_name, name) catch _ { return true }
+  value is some(text) and not text.is_empty()
 }

@@ -84,7 +84,7 @@ fn starts_with_header(lines: [Str]) -> Bool {
 }
 
 // MIME's text has CR LF between its lines, and no CR or LF by itself.
-fn with_crlf(text: Str) -> Text {
+pub fn with_crlf(text: Str) -> Text {
   text.replace("\r\n", "\n").replace("\r", "\n").replace("\n", "\r\n")
 }
 

@@ -1,0 +1,45 @@
+// Quotes a received message's text at the end of a reply's bodies.
+import codec
+import ./received { Received }
+import ./received_field { on_one_line }
+import ./transfer { with_crlf }
+
+pub type Quotation { heading: Text, lines: List<Text> }
+
+const markup_chars = ascii_set("&<>")
+
+// Returns none if there's nothing to quote.
+pub fn Quotation.of(received: Received) -> Quotation? {
+  text = with_crlf(received.text)
+  lines = text.split_text("\r\n")
+  last = try lines.find_last_where(line => not line.is_empty())
+  Quotation { heading: heading_for(received), lines: lines[..last + 1].map(line => copy line) }
+}
+
+fn heading_for(received: Received) -> Text {
+  author = received.from[0]
+  name = if author.name.is_empty() { on_one_line(author.address) } else { author.name }
+  if received.date.is_empty() { "{name} wrote:" } else { "On {received.date}, {name} wrote:" }
+}
+
+pub fn Quotation.added_to_text(self, text: Str) -> Text {
+  // After a lone CR, this LF just makes that line break a CR LF. The next would be lost that way.
+  var out = if text.ends_with("\n") { copy text } else { "{text}\n" }
+  out.add("\n{@heading}\n")
+  for line in @lines {
+    out.add(if line.is_empty() or line.starts_with(">") { ">" } else { "> " })
+    out.add(line)
+    out.add("\n")
+  }
+
+  out
+}
+
+pub fn Quotation.added_to_html(self, html: Str) -> Text {
+  at = html.bytes.lower_ascii().find_last_bytes("</body>") else html.size
+  lines = @lines.map(escaped).join("<br>")
+  quote = "<p>{escaped(@heading)}</p><blockquote type=\"cite\">{lines}</blockquote>"
+  "{html[..at]}{quote}{html[at..]}"
+}
+
+fn escaped(text: Str) -> Text { codec.escape_markup(text, markup_chars) }
