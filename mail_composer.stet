@@ -155,6 +155,29 @@ pub fn reply(
   audience: Audience = :sender,
   quote: Bool = true,
 ) -> Draft fails Problem {
+  claim if succeeds { keeps_all_of(result, old draft) }
+
+  claim if succeeds {
+    Received.parse(received) returns original
+      and every mailbox in result.to[(old draft).to.size..] + result.cc[(old draft).cc.size..] {
+        reply_recipients.may_add(mailbox, original, old draft, own_addresses)
+      }
+  }
+
+  claim if succeeds and audience == :everyone {
+    Received.parse(received) returns original
+      and reply_recipients.leaves_nobody_out(
+        result.to + result.cc,
+        original.to + original.cc,
+        old draft,
+        own_addresses,
+      )
+  }
+
+  claim if succeeds {
+    every header in result.headers[(old draft).headers.size..] { thread.is_thread_header(header) }
+  }
+
   original = Received.parse(received)
   thread_headers = thread.headers_after(draft.headers, original)
   added = reply_recipients.added_to(draft, original, own_addresses, audience)
@@ -165,9 +188,9 @@ pub fn reply(
   filled.headers += thread_headers
   if filled.subject.is_empty() { filled.subject = reply_subject(original.subject) }
 
-  if quote and Quotation.of(original) is some(quotation) {
-    if not filled.text.is_empty() { filled.text = quotation.added_to_text(filled.text) }
-    if not filled.html.is_empty() { filled.html = quotation.added_to_html(filled.html) }
+  if quote and Quotation.of(original) is some(quoted) {
+    if not filled.text.is_empty() { filled.text = quoted.added_to_text(filled.text) }
+    if not filled.html.is_empty() { filled.html = quoted.added_to_html(filled.html) }
   }
 
   filled
@@ -209,6 +232,24 @@ fn delivery_list(mailboxes: [Mailbox]) -> List<Text> fails Problem {
   }
 
   addresses.keys()
+}
+
+// True if the reply only adds to the draft: to the ends of its To, Cc, headers and text, to one
+// place in its HTML, and to its subject if that's empty.
+spec fn keeps_all_of(filled: Draft, draft: Draft) -> Bool {
+  filled.from == draft.from
+    and filled.reply_to == draft.reply_to
+    and filled.bcc == draft.bcc
+    and filled.pictures == draft.pictures
+    and filled.attachments == draft.attachments
+    and draft.to.is_prefix_of(filled.to)
+    and draft.cc.is_prefix_of(filled.cc)
+    and draft.headers.is_prefix_of(filled.headers)
+    and (draft.subject.is_empty() or filled.subject == draft.subject)
+    and filled.text.starts_with(draft.text)
+    and quotation.surrounds(draft.html, filled.html)
+    and filled.text.is_empty() == draft.text.is_empty()
+    and filled.html.is_empty() == draft.html.is_empty()
 }
 
 // True if the id is made of the first 16 random bytes and the sender's domain.

@@ -23,6 +23,8 @@ fn heading_for(received: Received) -> Text {
 }
 
 pub fn Quotation.added_to_text(self, text: Str) -> Text {
+  claim result.starts_with(text)
+
   // After a lone CR, this LF just makes that line break a CR LF. The next would be lost that way.
   var out = if text.ends_with("\n") { copy text } else { "{text}\n" }
   out.add("\n{@heading}\n")
@@ -36,10 +38,23 @@ pub fn Quotation.added_to_text(self, text: Str) -> Text {
 }
 
 pub fn Quotation.added_to_html(self, html: Str) -> Text {
+  claim surrounds(html, result)
+
   at = html.bytes.lower_ascii().find_last_bytes("</body>") else html.size
   lines = @lines.map(escaped).join("<br>")
   quote = "<p>{escaped(@heading)}</p><blockquote type=\"cite\">{lines}</blockquote>"
   "{html[..at]}{quote}{html[at..]}"
 }
 
-fn escaped(text: Str) -> Text { codec.escape_markup(text, markup_chars) }
+// True if `whole` is `html` with something put in at one place.
+pub spec fn surrounds(html: [u8], whole: [u8]) -> Bool {
+  whole.size >= html.size and any at in 0..=html.size {
+    whole.starts_with(html[..at]) and whole.ends_with(html[at..])
+  }
+}
+
+fn escaped(text: Str) -> Text {
+  claim not result.bytes.has('<') and not result.bytes.has('>')
+
+  codec.escape_markup(text, markup_chars)
+}

@@ -7,6 +7,10 @@ const max_references = 20
 
 // The headers that follow the draft's `own`.
 pub fn headers_after(own: [Header], received: Received) -> List<Header> fails Problem {
+  claim if succeeds {
+    every header in result { is_thread_header(header) }
+  }
+
   for header in own {
     if header.name.lower_ascii() is "in-reply-to" | "references" {
       fail :invalid_header(header.name)
@@ -17,6 +21,10 @@ pub fn headers_after(own: [Header], received: Received) -> List<Header> fails Pr
   ancestors = if uses_in_reply_to { received.in_reply_to } else { received.references }
   parent = received.message_ids.first_items(1)
   header_of("In-Reply-To", parent) + header_of("References", shortened(ancestors + parent))
+}
+
+pub spec fn is_thread_header(header: Header) -> Bool {
+  header.name == "In-Reply-To" or header.name == "References"
 }
 
 // The first id names the whole thread, and the last ones place the reply in it.
