@@ -1,5 +1,5 @@
 // What the tests of whole messages share. They read messages back with extra/mime, which has no
-// code in common with this package.
+// code in common with `compose`.
 import mail_composer { Draft, Mailbox, Message }
 import time
 import extra/mime
