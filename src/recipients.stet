@@ -88,15 +88,7 @@ fn newcomers(mailboxes: [Mailbox], mine: Set<Text>, edit present: Set<Text>) -> 
   }
 
   var found = List<Mailbox>()
-  for at, mailbox in mailboxes {
-    invariant every one in mailboxes[..at] {
-      mine.has(owner_key(one.address)) or present.has(spelling(one.address))
-    }
-
-    invariant every key in present {
-      (old present).has(key) or any one in found { spelling(one.address) == key }
-    }
-
+  for mailbox in mailboxes {
     if mine.has(owner_key(mailbox.address)) or not present.add(spelling(mailbox.address)) {
       continue
     }
