@@ -145,9 +145,9 @@ pub fn compose(draft: Draft, now: Moment, random: [u8], utc_offset: time.Offset 
 }
 
 // Fills in `draft` as a reply to the message whose bytes are `received`. All that the draft has
-// stays. The reply is never addressed to the draft's From or Reply-To, or to `own_addresses`, which
-// are bare addresses, such as sales@example.com. With `quote`, each body that isn't empty gains
-// the received text.
+// stays. It never gains the draft's From or Reply-To as a recipient, or any of `own_addresses`,
+// which are bare addresses, such as sales@example.com. With `quote`, each body that isn't empty
+// gains the received text.
 pub fn reply(
   received: [u8],
   take draft: Draft,
