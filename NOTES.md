@@ -1,5 +1,11 @@
 # Notes
 
+## Open question
+- Should a text file whose lines end in a lone LF or CR keep those bytes? It's to be sent as a body
+  would be, but a body's line breaks become CR LF, which would break rule 5. For now rule 5 wins, so
+  such a file is never 7bit. It goes in the shorter of base64 and quoted-printable, where each lone LF
+  or CR is written as `=0A` or `=0D`, and then a soft line break.
+
 ## Rules that must always hold
 1. Nobody can tell from the message who got a blind copy.
 2. Everyone I address gets the message once, and nobody else gets it.
@@ -15,6 +21,8 @@
 12. Nothing in a received message can put another header in my reply, or markup in my HTML.
 13. A reply drops nobody silently: an address that it would add but can't read or send to is refused.
 14. All that I put in a draft stays in the reply.
+15. A text file that goes as it is can be found in the message word for word.
+16. No file's content takes more room in the message than it would in base64.
 
 ## Other rules
 - A message with no To and no Cc says `To: undisclosed-recipients:;`.
@@ -34,6 +42,10 @@
 - A file's name is sent as it's given, even if it has slashes or dots. An empty one is left out.
 - An attached message keeps its exact bytes, with any Bcc header of its own and any spaces at its
   lines' ends. One that can't be sent as it is goes as application/octet-stream.
+- An attachment is a text file if its type starts with text/ and its bytes are valid UTF-8, whatever
+  charset I give it. Its encoding is chosen as a body's is.
+- The room that an encoding takes includes its line breaks. Base64 has one after every 76 characters,
+  and after its last line.
 - A file's media type is never guessed. A parameter's value can't have a semicolon or a backslash.
 - A charset in one of RFC 2231's forms, such as `charset*=` or `charset*0=`, counts as one that I gave.
 - An application's own header can't be Bcc, Resent-Bcc or one that the composer writes. If its
