@@ -35,6 +35,9 @@ pub data Picture { id: Text, media_type: Text, bytes: List<u8>, file_name: Text 
 
 // A file to send. `media_type` may have parameters, as in "text/csv; charset=windows-1252". A text
 // file with no charset is labeled utf-8 if its bytes are UTF-8 and not all ASCII.
+//
+// A file whose type starts with text/ and whose bytes are UTF-8 is sent as a body is, but keeps its
+// own line endings. Every file decodes to exactly its `bytes`.
 pub data Attachment {
   file_name: Text,
   bytes: List<u8>,

@@ -43,6 +43,20 @@ pub fn Entity.of_file(media_type: MediaType, bytes: [u8], labels: [Field]) -> En
   Entity.leaf(content_type, transfer.encode_file(bytes), labels)
 }
 
+pub fn Entity.of_text_file(
+  media_type: MediaType,
+  text: Str,
+  labels: [Field],
+  ends_message: Bool,
+) -> Entity {
+  proved require not labels.is_empty()
+  claim result.tree.contents()
+    == [Content { role: grammar.file_role(labels), bytes: some(text.bytes) }]
+  claim if ends_message { result.is_finished() }
+
+  Entity.leaf(media_type.words_for(text), transfer.encode_exact_text(text, ends_message), labels)
+}
+
 fn Entity.leaf(content_type: [Word], take content: Encoded, labels: [Field]) -> Entity {
   proved require is_lines(content.text + "\r\n")
   claim result.tree.parts.is_empty() and result.body == (old content).text

@@ -61,9 +61,11 @@ pub fn content_of(draft: Visible, token: Str) -> Entity fails Problem {
     invariant contents_of(mixed)
       == text + html + pictures + draft.attachments[..at].map(attachment_content)
     invariant mixed.size == before.size + at and identical(mixed[..before.size], before)
-    invariant every one in mixed[before.size..] { one.is_finished() }
+    invariant if is_alone {
+      every one in mixed[before.size..] { one.is_finished() }
+    }
 
-    mixed.push(attachment_entity(attachment))
+    mixed.push(attachment_entity(attachment, is_alone))
   }
 
   Entity.group(:mixed, mixed, token)
@@ -95,12 +97,17 @@ fn content_id(id: Str) -> Word? {
   if is_valid { Word.of("<{id}>") } else { none }
 }
 
-fn attachment_entity(attachment: Attachment) -> Entity fails Problem {
+fn attachment_entity(attachment: Attachment, ends_message: Bool) -> Entity fails Problem {
   claim if succeeds { result.tree.contents() == [attachment_content(attachment)] }
-  claim if succeeds { result.is_finished() }
+  claim if succeeds and ends_message { result.is_finished() }
 
   labels = [disposition_field(:attachment, attachment.file_name)]
-  Entity.of_file(media_type_of(attachment.media_type), attachment.bytes, labels)
+  media_type = media_type_of(attachment.media_type)
+  if media_type.is_text() and attachment.bytes.utf8() is some(text) {
+    Entity.of_text_file(media_type, text, labels, ends_message)
+  } else {
+    Entity.of_file(media_type, attachment.bytes, labels)
+  }
 }
 
 fn media_type_of(given: Str) -> MediaType fails Problem {

@@ -35,6 +35,8 @@ pub fn MediaType.parse(given: Str) -> MediaType? {
   MediaType { essence, words: try with_semicolons(pieces) }
 }
 
+pub fn MediaType.is_text(self) -> Bool { @essence.starts_with("text/") }
+
 pub fn MediaType.has_parts(self) -> Bool {
   @essence.starts_with("multipart/") or @essence.starts_with("message/")
 }
@@ -42,7 +44,7 @@ pub fn MediaType.has_parts(self) -> Bool {
 // The words that label a file of this type. A reader takes text with no charset for ASCII, so
 // UTF-8 with accents has to say what it is.
 pub fn MediaType.words_for(self, bytes: [u8]) -> List<Word> {
-  lacks_charset = @essence.starts_with("text/") and not @words.any(word => is_charset(word))
+  lacks_charset = @is_text() and not @words.any(word => is_charset(word))
   if not lacks_charset or bytes.is_ascii() or bytes.utf8() is none { return @words }
 
   // If the last word fills a line, its semicolon goes on the next.

@@ -17,16 +17,25 @@ pub table Encoding | label: Str {
 // A part's content as it's sent.
 pub data Encoded { encoding: Encoding, text: Text }
 
-// Leaves text as it is if that's safe, and otherwise uses the shorter of the two encodings.
-//
-// A message has to end with a line break. So if this text `ends_message` and lacks one, it's
-// encoded, which adds a line break that the reader doesn't see.
+// Encodes a body, whose line breaks all become CR LF.
 pub fn encode_text(given: Str, ends_message: Bool) -> Encoded {
   claim decoded(result.encoding.label, result.text) == some(decoding.with_mime_line_breaks(given))
   claim is_lines(result.text + "\r\n")
   claim if ends_message { is_lines(result.text) }
 
-  text = with_crlf(given)
+  encode_exact_text(with_crlf(given), ends_message)
+}
+
+// Leaves text as it is if that's safe, and otherwise uses the shorter of the two encodings. It
+// decodes to the same bytes, so text with a lone CR or LF is always encoded.
+//
+// A message has to end with a line break. So if this text `ends_message` and lacks one, it's
+// encoded, which adds a line break that the reader doesn't see.
+pub fn encode_exact_text(text: Str, ends_message: Bool) -> Encoded {
+  claim decoded(result.encoding.label, result.text) == some(text.bytes)
+  claim is_lines(result.text + "\r\n")
+  claim if ends_message { is_lines(result.text) }
+
   is_unfinished = ends_message and not text.is_empty() and not text.ends_with("\r\n")
   if not is_unfinished and text.split_text("\r\n").all(is_safe_line) {
     proof wire.split_lines(text)
@@ -41,8 +50,7 @@ pub fn encode_text(given: Str, ends_message: Bool) -> Encoded {
   }
 }
 
-// Files are sent in base64, even if they're text, since a reader may change the line endings of
-// anything else.
+// Encodes a file that isn't sent as text.
 pub fn encode_file(bytes: [u8]) -> Encoded {
   claim result.encoding == :base64 and decodes_to(result.text, bytes)
   claim is_lines(result.text)
@@ -101,7 +109,7 @@ fn is_blank(b: u8) -> Bool { b is ' ' | '\t' }
 
 fn is_visible(b: u8) -> Bool { '!' <= b <= '~' }
 
-// Encodes text whose lines end in CR LF. If its last line doesn't, that gets a soft line break.
+// Only a CR LF is written as a line break. If the last line has none, it gets a soft line break.
 fn quoted_printable(text: Str) -> Text {
   claim unquoted(result) == some(text.bytes) and has_no_trailing_blanks(result)
   claim is_lines(result)
@@ -138,8 +146,12 @@ fn add_printable_line(edit out: Text, line: [u8]) {
     is_literal = if is_blank(b) { at < line.size - 1 } else { is_visible(b) and b != '=' }
     size = if is_literal { 1 } else { 3 }
 
+    // A file's lines may end in a lone CR or LF. Each still starts a line of the message, so that
+    // no word in a short one is split, which would hide it from a search.
+    starts_line = at > 0 and line[at - 1] is '\r' | '\n'
+
     // The last column is kept for the = of a soft line break.
-    if column + size >= line_width {
+    if starts_line or column + size >= line_width {
       proof decoding.line_breaks_unquoted(out)
       out.add("=\r\n")
       column = 0

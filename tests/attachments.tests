@@ -14,10 +14,10 @@ test "an attachment follows the body" {
   expected = """
     --=_mixed_{token}
     Content-Type: text/csv; charset=utf-8
-    Content-Transfer-Encoding: base64
+    Content-Transfer-Encoding: quoted-printable
     Content-Disposition: attachment; filename="a b"
 
-    YSxiCg==
+    a,b=0A=
 
     --=_mixed_{token}--
 
