@@ -47,6 +47,16 @@ fn large_text_file() {
   confirm(root.decoded_body_strict() == bytes, "large text file")
 }
 
+fn large_statement(line: Str, encoding: Str) {
+  bytes = line.repeat(50 * megabyte / line.size).into_bytes()
+  attachments: List<Attachment> = [Attachment { file_name: "a", media_type: "text/csv", bytes }]
+  message = timed("statement in {encoding}", Draft { ..blank(), text: "a", attachments })
+  root = parsed(message)
+  confirm(root.parts[1].headers.get_text("Content-Transfer-Encoding") == encoding, "the encoding")
+  confirm(root.parts[1].decoded_body_strict() == bytes, "the statement")
+  confirm(message.text.count("INV-1001") == bytes.size / line.size, "the invoice numbers")
+}
+
 fn long_text() {
   text = "Votre reçu du mois. ".repeat(megabyte / 2)
   subject = text.first_bytes(megabyte)
@@ -72,6 +82,9 @@ fn guessed_boundaries() {
 fn main() {
   large_files()
   large_text_file()
+  large_statement("INV-1001,Zoe Martin,4.50\r\n", "7bit")
+  large_statement("INV-1001,Zoë Martin,4.50\r\n", "quoted-printable")
+  large_statement("INV-1001,Zoe Martin,4.50\n", "quoted-printable")
   long_text()
   many_items()
   guessed_boundaries()

@@ -1,4 +1,5 @@
 // A text file is sent as a body would be, but keeps its exact bytes.
+import codec
 import mail_composer { Attachment, Draft, Message, Picture }
 import extra/mime
 import ./helpers { blank, composed, parsed, token }
@@ -102,4 +103,88 @@ test "a text file that holds the boundary can't start a part" {
   root = parsed(message)
   expect root.headers.param_strict("Content-Type", "boundary") == "=_mixed_{token}1"
   expect root.parts.size == 2 and as_sent(message) == ("7bit", text)
+}
+
+// What a relay or a reader could change, or take for an escape or a boundary.
+table Piece | text: Str {
+  word      | "INV-1001,4.50"
+  long_word | "abcdefghijklmnopqrstuvwxyzabcdefghijklmnopqrstuvwxyzabcdefghijklmnopqrstuvw"
+  space     | " "
+  tab       | "\t"
+  equals    | "="
+  escape    | "=0A"
+  dot       | "."
+  boundary  | "--=_mixed_000102030405060708090a0b0c0d0e0f"
+  nul       | "\u{0}"
+  delete    | "\u{7f}"
+  mark      | "\u{feff}"
+  accent    | "ë"
+  crlf      | "\r\n"
+  lf        | "\n"
+  cr        | "\r"
+}
+
+fn can_go_as_it_is(text: Str, is_alone: Bool) -> Bool {
+  lines = text.split_text("\r\n")
+  if is_alone and lines.last() != "" { return false }
+
+  lines.all(
+    line => line.size <= 76
+      and line == line.trim_end()
+      and line.bytes.all(b => b == '\t' or 32 <= b < 127)
+  )
+}
+
+// A plain model of quoted-printable, which makes one pass over the whole file.
+fn in_quoted_printable(bytes: [u8]) -> Text {
+  var done = "", line = ""
+  for at, b in bytes {
+    if bytes[at..].starts_with("\r\n") { continue }
+    if bytes[..at + 1].ends_with("\r\n") {
+      done.add("{replace(edit line, "")}\r\n")
+      continue
+    }
+
+    ends_line = at == bytes.size - 1 or bytes[at + 1..].starts_with("\r\n")
+    is_literal = (33 <= b <= 126 and b != '=') or (b is ' ' | '\t' and not ends_line)
+    written = if is_literal { "{Char(b)}" } else { "={b.hex(2).upper_ascii()}" }
+    if line.size + written.size > 75 or line.ends_with("=0A") or line.ends_with("=0D") {
+      done.add("{replace(edit line, "")}=\r\n")
+    }
+
+    line.add(written)
+  }
+
+  if line.is_empty() { done } else { "{done}{line}=\r\n" }
+}
+
+fn expect_the_rule(text: Str, is_alone: Bool) {
+  message = composed(with_file(text, text: if is_alone { "" } else { "Hello" }))
+  base64 = codec.base64(text).bytes.chunks(76).map(line => "{line.utf8_lossy()}\r\n").join("")
+  printable = in_quoted_printable(text)
+  expect last_part(message).decoded_body_strict() == text.bytes
+  expect last_part(message).body.size <= base64.size
+
+  if can_go_as_it_is(text, is_alone) {
+    expect as_sent(message) == ("7bit", text) and message.text.contains(text)
+  } else if printable.size <= base64.size {
+    expect as_sent(message) == ("quoted-printable", printable)
+  } else {
+    expect as_sent(message) == ("base64", base64)
+  }
+}
+
+test "any text file is sent by the rule, and decodes to its exact bytes" (
+  pieces: List<Piece>,
+  end: Text?,
+  is_alone: Bool,
+) {
+  expect_the_rule(pieces.map(piece => piece.text).join("") + (end else ""), is_alone)
+}
+
+test "every file of three pieces is sent by the rule" {
+  start = each(Piece.all).text + each(Piece.all).text
+  for end in Piece.all {
+    for is_alone in [false, true] { expect_the_rule(start + end.text, is_alone) }
+  }
 }
