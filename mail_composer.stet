@@ -128,7 +128,8 @@ pub fn compose(draft: Draft, now: Moment, random: [u8], utc_offset: time.Offset 
   claim if succeeds { is_id_for(result.id, random, result.sender) }
 
   // The text has the draft's fields and parts, and no others. Each picture and attachment decodes
-  // to its bytes, and no part holds a boundary that encloses it.
+  // to its bytes, and takes no more room than it would in base64. No part holds a boundary that
+  // encloses it.
   claim if succeeds {
     promises.is_message_for(result.text, result.id, Visible.of(draft))
   }

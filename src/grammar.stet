@@ -2,6 +2,7 @@
 // for claims.
 import ./decoding { decoded }
 import ./field { Field }
+import ./wire
 
 // A message's content, or one part of it. Only a multipart has a `boundary` and `parts`.
 pub spec data Part {
@@ -41,8 +42,8 @@ pub spec fn declares(line: [u8], boundary: [u8]) -> Bool {
 }
 
 // What a reader gets from a part that has no parts of its own. `bytes` is none if it can't decode
-// the part.
-pub spec data Content { role: Role, bytes: List<u8>? }
+// the part. It's oversized if it takes more room than those bytes would in base64.
+pub spec data Content { role: Role, bytes: List<u8>?, is_oversized: Bool = false }
 
 // A body has its Content-Type line, and a picture has its Content-ID line.
 pub spec type Role = body(List<u8>) | picture(List<u8>) | attachment | unknown
@@ -70,7 +71,9 @@ pub spec fn content_in(fields: [Field], body: [u8]) -> Content {
   }
 
   role: Role = if fields.size == 2 { :body(fields[0].line()) } else { file_role(fields[2..]) }
-  Content { role, bytes: decoded(fields[1].line()[label.size..], body) }
+  bytes = decoded(fields[1].line()[label.size..], body)
+  is_oversized = bytes is some(found) and body.size > wire.size_in_base64(found)
+  Content { role, bytes, is_oversized }
 }
 
 pub spec fn file_role(labels: [Field]) -> Role {

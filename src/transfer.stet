@@ -2,7 +2,7 @@
 import codec
 import ./decoding { decoded, ends_in_blank, has_no_trailing_blanks, unquoted }
 import ./field { is_field_name, max_line_size }
-import ./wire { is_lines }
+import ./wire { is_lines, size_in_base64 }
 
 // RFC 2045's limit for a line of base64 or quoted-printable. Text with longer lines is encoded too,
 // so that no relay has a reason to wrap it.
@@ -20,6 +20,7 @@ pub data Encoded { encoding: Encoding, text: Text }
 // Encodes a body, whose line breaks all become CR LF.
 pub fn encode_text(given: Str, ends_message: Bool) -> Encoded {
   claim decoded(result.encoding.label, result.text) == some(decoding.with_mime_line_breaks(given))
+  claim result.text.size <= size_in_base64(decoding.with_mime_line_breaks(given))
   claim is_lines(result.text + "\r\n")
   claim if ends_message { is_lines(result.text) }
 
@@ -33,6 +34,7 @@ pub fn encode_text(given: Str, ends_message: Bool) -> Encoded {
 // encoded, which adds a line break that the reader doesn't see.
 pub fn encode_exact_text(text: Str, ends_message: Bool) -> Encoded {
   claim decoded(result.encoding.label, result.text) == some(text.bytes)
+  claim result.text.size <= size_in_base64(text)
   claim is_lines(result.text + "\r\n")
   claim if ends_message { is_lines(result.text) }
 
@@ -53,6 +55,7 @@ pub fn encode_exact_text(text: Str, ends_message: Bool) -> Encoded {
 // Encodes a file that isn't sent as text.
 pub fn encode_file(bytes: [u8]) -> Encoded {
   claim result.encoding == :base64 and decodes_to(result.text, bytes)
+  claim result.text.size == size_in_base64(bytes)
   claim is_lines(result.text)
 
   Encoded { encoding: :base64, text: base64_lines(bytes) }
@@ -187,6 +190,7 @@ fn base64_lines_size(size: Size) -> Int {
 // This does what codec.base64_wrapped does, but that function claims nothing about its result.
 fn base64_lines(bytes: [u8]) -> Text {
   claim decodes_to(result, bytes)
+  claim result.size == size_in_base64(bytes)
   claim is_lines(result)
 
   var encoded = ""
@@ -196,6 +200,8 @@ fn base64_lines(bytes: [u8]) -> Text {
   var out = "", at = 0
   while at < encoded.size {
     invariant 0 <= at <= encoded.size and codec.without_line_breaks(out) == encoded.bytes[..at]
+    invariant at % line_width == 0 or at == encoded.size
+    invariant out.size == at + at.ceil_div(line_width) * 2
 
     end = min(at + line_width, encoded.size)
     proof wire.unfolds(out, encoded.bytes[at..end])

@@ -25,6 +25,12 @@ pub spec fn fits_on_line(line: [u8]) -> Bool {
   line.size <= 998 and every b in line { b == '\t' or ' ' <= b <= '~' }
 }
 
+// The room that bytes take in base64, in lines of 76 characters that each end in CR LF.
+pub spec fn size_in_base64(bytes: [u8]) -> Int {
+  characters = (bytes.size + 2) / 3 * 4
+  characters + (characters + 75) / 76 * 2
+}
+
 pub proof fn lines_join(a: [u8], b: [u8]) {
   require is_lines(a), is_lines(b)
   claim is_lines(a + b)
