@@ -134,6 +134,9 @@ pub fn compose(draft: Draft, now: Moment, random: [u8], utc_offset: time.Offset 
     promises.is_message_for(result.text, result.id, Visible.of(draft))
   }
 
+  // A text file that needs no encoding can be found in the message word for word.
+  claim if succeeds { promises.shows_plain_files(result.text, Visible.of(draft)) }
+
   // Any mail server can carry the message.
   claim if succeeds { wire.is_lines(result.text) }
 
@@ -209,6 +212,7 @@ fn text_and_id(draft: Visible, now: Moment, random: [u8], utc_offset: time.Offse
     fails Problem {
   claim if succeeds { wire.is_lines(result.0) }
   claim if succeeds { promises.is_message_for(result.0, result.1, draft) }
+  claim if succeeds { promises.shows_plain_files(result.0, draft) }
   claim if succeeds {
     Address.parse(draft.from.address) is some(sender) and is_id_for(result.1, random, sender.text)
   }

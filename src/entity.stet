@@ -53,6 +53,7 @@ pub fn Entity.of_text_file(
   claim result.tree.contents()
     == [Content { role: grammar.file_role(labels), bytes: some(text.bytes) }]
   claim if ends_message { result.is_finished() }
+  claim if wire.needs_no_encoding(text, ends_message) { result.tree.body == text.bytes }
 
   Entity.leaf(media_type.words_for(text), transfer.encode_exact_text(text, ends_message), labels)
 }
@@ -79,6 +80,7 @@ pub fn Entity.group(kind: Multipart, take entities: List<Entity>, token: Str) ->
   require not entities.is_empty()
   proved require token.size <= 32
   claim result.tree.contents() == contents_of(old entities)
+  claim every entity in old entities { result.tree.body.contains(entity.tree.body) }
   claim if (old entities).size > 1 or (old entities)[0].is_finished() { result.is_finished() }
 
   if entities.size == 1 { return entities.remove(0) }
@@ -100,6 +102,10 @@ pub fn Entity.group(kind: Multipart, take entities: List<Entity>, token: Str) ->
   prove grammar.declares(fields[0].line(), boundary)
   proof flat_map_same(trees, tree => tree.contents(), entities, entity => entity.tree.contents())
   spec tree = Part { fields, body: body.bytes, boundary: boundary.bytes, parts: trees }
+  prove every at in 0..trees.size { tree.body.contains(trees[at].body) } by {
+    grammar.holds_inner_body(tree, at)
+  }
+
   Entity { fields, body, tree: proof_only(tree) }
 }
 

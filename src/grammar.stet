@@ -37,6 +37,29 @@ pub spec fn Part.is_well_formed(self) -> Bool {
     }
 }
 
+pub proof fn holds_inner_body(outer: Part, at: Int) {
+  require outer.is_well_formed(), 0 <= at < outer.parts.size
+  claim outer.body.contains(outer.parts[at].body)
+
+  inner = outer.parts[at]
+  texts = outer.parts.map(one => one.text())
+  before = delimited(texts[..at], outer.boundary) + "--" + outer.boundary + "\r\n"
+  delimited_around(texts, outer.boundary, at)
+  prove appears_at(outer.body, inner.body, before.size + header_text(inner.fields).size + 2)
+}
+
+proof fn delimited_around(parts: [[u8]], boundary: [u8], at: Int) {
+  require 0 <= at < parts.size
+  claim delimited(parts, boundary)
+    == delimited(parts[..at], boundary)
+      + "--"
+      + boundary
+      + "\r\n"
+      + parts[at]
+      + "\r\n"
+      + delimited(parts[at + 1..], boundary)
+}
+
 pub spec fn declares(line: [u8], boundary: [u8]) -> Bool {
   line.starts_with("Content-Type: multipart/") and line.ends_with(" boundary=\"" + boundary + "\"")
 }

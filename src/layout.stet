@@ -13,7 +13,7 @@ import ./entity { Entity, contents_of }
 import ./field { Field, Word }
 import ./headers { refuse_controls }
 import ./parameters { Disposition, MediaType, disposition_words }
-import ./promises { attachment_content, body_if_any, picture_content }
+import ./promises { attachment_content, body_if_any, is_plain_file, picture_content }
 import ./visible { Visible }
 
 // The characters of an RFC 5322 msg-id. Its @ is optional here, as it is in every mail program.
@@ -23,6 +23,7 @@ const id_chars = ascii_set_where(c => '!' <= c <= '~' and not `()<>[]:;,\"`.has(
 pub fn content_of(draft: Visible, token: Str) -> Entity fails Problem {
   proved require token.size <= 32
   claim if succeeds { result.tree.contents() == promises.contents_for(draft) }
+  claim if succeeds { promises.shows_plain_files(result.tree.body, draft) }
   claim if succeeds { result.is_finished() }
 
   has_text = not draft.text.is_empty()
@@ -65,6 +66,12 @@ pub fn content_of(draft: Visible, token: Str) -> Entity fails Problem {
       every one in mixed[before.size..] { one.is_finished() }
     }
 
+    invariant every i in 0..at {
+      if is_plain_file(draft.attachments[i], is_alone) {
+        mixed[before.size + i].tree.body == draft.attachments[i].bytes
+      }
+    }
+
     mixed.push(attachment_entity(attachment, is_alone))
   }
 
@@ -100,6 +107,9 @@ fn content_id(id: Str) -> Word? {
 fn attachment_entity(attachment: Attachment, ends_message: Bool) -> Entity fails Problem {
   claim if succeeds { result.tree.contents() == [attachment_content(attachment)] }
   claim if succeeds and ends_message { result.is_finished() }
+  claim if succeeds and is_plain_file(attachment, ends_message) {
+    result.tree.body == attachment.bytes
+  }
 
   labels = [disposition_field(:attachment, attachment.file_name)]
   media_type = media_type_of(attachment.media_type)

@@ -3,7 +3,9 @@ import ../mail_composer { Attachment, Picture }
 import ./decoding
 import ./field { Field }
 import ./grammar { Content, Part, body_content, header_text }
+import ./parameters { MediaType }
 import ./visible { Visible }
+import ./wire
 
 // A way to read a message. `header` is the fields that come before its content's own.
 pub spec data Reading { header: List<Field>, content: Part }
@@ -78,4 +80,22 @@ pub spec fn picture_content(picture: Picture) -> Content {
 
 pub spec fn attachment_content(attachment: Attachment) -> Content {
   Content { role: :attachment, bytes: some(attachment.bytes) }
+}
+
+// True if each text file that needs no encoding can be found in the text, word for word.
+pub spec fn shows_plain_files(text: [u8], draft: Visible) -> Bool {
+  is_alone = draft.text.is_empty()
+    and draft.html.is_empty()
+    and draft.pictures.is_empty()
+    and draft.attachments.size == 1
+  every file in draft.attachments {
+    if is_plain_file(file, is_alone) { text.contains(file.bytes) }
+  }
+}
+
+pub spec fn is_plain_file(file: Attachment, ends_message: Bool) -> Bool {
+  MediaType.parse(file.media_type) is some(media_type)
+    and media_type.essence.starts_with("text/")
+    and is_utf8(file.bytes)
+    and wire.needs_no_encoding(file.bytes, ends_message)
 }

@@ -35,6 +35,7 @@ pub fn encode_text(given: Str, ends_message: Bool) -> Encoded {
 pub fn encode_exact_text(text: Str, ends_message: Bool) -> Encoded {
   claim decoded(result.encoding.label, result.text) == some(text.bytes)
   claim result.text.size <= size_in_base64(text)
+  claim (result.encoding == :seven_bit) == wire.needs_no_encoding(text, ends_message)
   claim is_lines(result.text + "\r\n")
   claim if ends_message { is_lines(result.text) }
 

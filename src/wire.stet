@@ -1,5 +1,6 @@
 // What a mail server can carry. This module is only for claims, and shares nothing with the code.
 import codec
+import ./decoding { ends_in_blank }
 
 // True if the text is whole lines of printable ASCII and tabs, which each end in CR LF and have at
 // most RFC 5322's 998 bytes before it.
@@ -23,6 +24,15 @@ spec fn ends_in_time(text: [u8], from: Int) -> Bool {
 // True if a line may hold this, before its CR LF.
 pub spec fn fits_on_line(line: [u8]) -> Bool {
   line.size <= 998 and every b in line { b == '\t' or ' ' <= b <= '~' }
+}
+
+// True if the text is printable ASCII and tabs, in lines of at most 76 characters that don't end in
+// a space or a tab, and wouldn't leave the message without a last line break.
+pub spec fn needs_no_encoding(text: [u8], ends_message: Bool) -> Bool {
+  (not ends_message or text.is_empty() or text.ends_with("\r\n"))
+    and every line in text.text_parts("\r\n") {
+      fits_on_line(line) and line.size <= 76 and not ends_in_blank(line)
+    }
 }
 
 // The room that bytes take in base64, in lines of 76 characters that each end in CR LF.
