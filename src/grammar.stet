@@ -44,20 +44,7 @@ pub proof fn holds_inner_body(outer: Part, at: Int) {
   inner = outer.parts[at]
   texts = outer.parts.map(one => one.text())
   before = delimited(texts[..at], outer.boundary) + "--" + outer.boundary + "\r\n"
-  delimited_around(texts, outer.boundary, at)
   prove appears_at(outer.body, inner.body, before.size + header_text(inner.fields).size + 2)
-}
-
-proof fn delimited_around(parts: [[u8]], boundary: [u8], at: Int) {
-  require 0 <= at < parts.size
-  claim delimited(parts, boundary)
-    == delimited(parts[..at], boundary)
-      + "--"
-      + boundary
-      + "\r\n"
-      + parts[at]
-      + "\r\n"
-      + delimited(parts[at + 1..], boundary)
 }
 
 pub spec fn declares(line: [u8], boundary: [u8]) -> Bool {
