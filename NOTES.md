@@ -1,11 +1,5 @@
 # Notes
 
-## Open question
-- Should a text file whose lines end in a lone LF or CR keep those bytes? It's to be sent as a body
-  would be, but a body's line breaks become CR LF, which would break rule 5. For now rule 5 wins, so
-  such a file is never 7bit. It goes in the shorter of base64 and quoted-printable, where each lone LF
-  or CR is written as `=0A` or `=0D`, and then a soft line break.
-
 ## Rules that must always hold
 1. Nobody can tell from the message who got a blind copy.
 2. Everyone I address gets the message once, and nobody else gets it.
@@ -44,6 +38,7 @@
   lines' ends. One that can't be sent as it is goes as application/octet-stream.
 - An attachment is a text file if its type starts with text/ and its bytes are valid UTF-8, whatever
   charset I give it. Its encoding is chosen as a body's is.
+- A text file keeps its lone LFs and CRs, so one that has any is never 7bit.
 - The room that an encoding takes includes its line breaks. Base64 has one after every 76 characters,
   and after its last line.
 - A file's media type is never guessed. A parameter's value can't have a semicolon or a backslash.
