@@ -22,6 +22,12 @@ pub fn from_zoe(changes: [Text] = [], body: Str = "O=F9 est-il ?\n\n> Merci\n") 
   "{kept.join("\n")}\n{changes.filter(change => change.has(':')).map(c => "{c}\n").join("")}\n{body}"
 }
 
+// A message with just a From and `fields`. The test runs with LF, and with CR LF, for each "\n".
+pub fn from_ann(fields: [Text], body: Str = "Hi") -> Text {
+  header_lines = fields.map(field => "{field}\n").join("")
+  "From: ann@example.org\n{header_lines}\n{body}".replace("\n", each("\n", "\r\n"))
+}
+
 pub fn answer() -> Draft { Draft { from: Mailbox("help@example.com"), text: "Voici." } }
 
 // What a reader finds in a header once the draft is composed.
