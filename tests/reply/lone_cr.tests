@@ -1,5 +1,6 @@
 // Some programs end a line at a lone CR, so what follows one may be a header of its own.
 import mail_composer { Audience, Draft, Header, reply }
+import ../helpers { composed }
 import ./samples { answer, from_ann }
 
 test "a header that may hide another after a lone CR refuses any reply" {
@@ -41,4 +42,40 @@ test "any other CR is accepted" {
   parts = "--b\nX-Note: a\rb: c\n\nHi\n--b--\n"
   received = from_ann(["Content-Type: multipart/mixed; boundary=b"], parts)
   expect reply(received, answer()).text.ends_with("wrote:\n> Hi\n")
+}
+
+// Each header that a reply copies from, some with a comment or a quote that a Bcc would close.
+table Line    | text: Str {
+  reply_to    | "Reply-To: desk@x.test"
+  to          | `To: 27" <cy@x.test>`
+  cc          | "Cc: Bo :( <bo@x.test>"
+  subject     | "Subject: Your order"
+  date        | "Date: today"
+  message_id  | "Message-ID:"
+  in_reply_to | "In-Reply-To:"
+  references  | "References: <a@x.test>\n <b@x.test>"
+  note        | "X-Note: a"
+  bcc         | "Bcc: <boss@x.test>"
+  smiling_bcc | "bcc : Boss :) <boss@x.test>"
+  quoting_bcc | `Resent-Bcc: 24" <boss@x.test>`
+}
+
+table Ending | text: Str {
+  lf         | "\n"
+  cr_lf      | "\r\n"
+  cr         | "\r"
+}
+
+type Lines = List<(Ending, Line)> where it.size <= 4
+
+test "a blind copy is never shown, however the lines before it end" (lines: Lines) {
+  fields = lines.map(((ending, line)) => "{ending.text}{line.text}").join("")
+  has_lone_cr = lines.any(((ending, _)) => ending == :cr)
+  draft = reply("From: ann@x.test{fields}\n\nHi", answer(), [], each(Audience.all)) catch problem {
+    expect has_lone_cr and problem is :invalid_header(_)
+    return
+  }
+
+  expect not composed(draft).text.contains("boss")
+  expect not has_lone_cr
 }
