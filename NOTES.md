@@ -49,9 +49,11 @@
 - A line over 76 characters is written only for an attached message, or for one word, such as a long
   address or link, which may follow its header's name. A word that can't fit in 998 is refused.
 - The date has to be in the years 1900 to 9999. Random bytes after the first 16 are ignored.
+- A colon that's the first thing after a fold counts as being on a lone CR's line, since it would turn
+  a Bcc into a group. The From line that starts a message in an mbox file counts as part of its header.
 - A received address header can't be read if it has a `<` with no `>`, a `>` in an unquoted name, two
-  addresses with no comma between them, an address with an unclosed quote or comment in it, or another
-  header after a lone CR. It's refused only if the reply would take recipients from it.
+  addresses with no comma between them, or an address with an unclosed quote or comment in it. It's
+  refused only if the reply would take recipients from it.
 - An unquoted word in a received name is taken for a second address if it has an @ and then a dot, as
   in `bo@x.test Ann <ann@x.test>`, unless that header names the same address.
 - A received `<>` with no name is nobody, so `From: <>` is no From address. With a name, it's an

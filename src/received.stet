@@ -26,6 +26,8 @@ const limits = mime.Limits { max_header_bytes: system.no_limit, max_parts: syste
 pub fn Received.parse(bytes: [u8]) -> Received fails Problem {
   // A malformed message is read as far as it can be.
   (message, _) = mime.parse(bytes, limits)
+  refuse_hidden_headers(message.headers)
+
   from = mailboxes(message, "From")
   if from.all(mailbox => mailbox.address.is_empty()) { fail :no_from_address }
 
@@ -41,6 +43,37 @@ pub fn Received.parse(bytes: [u8]) -> Received fails Problem {
     references: ids(message, "References"),
     text: first_text(message) else "",
   }
+}
+
+// Some programs end a line at a lone CR, so what follows one may be a Bcc header. The parser takes
+// it for more of the same value, which a reply would show.
+fn refuse_hidden_headers(header: mime.Headers) fails Problem {
+  if not has_colon_after_lone_cr(header.raw) { return }
+
+  // The From line that starts a message in an mbox file isn't one of the fields.
+  fields = header.fields()
+  found = fields.first_where(one => has_colon_after_lone_cr(one.raw))
+  fail :invalid_header(found?.name else "From")
+}
+
+// The colon has to be on the CR's line, or be the first thing after a fold in it.
+fn has_colon_after_lone_cr(lines: [u8]) -> Bool {
+  var is_after_cr = false, is_line_start = false
+  for at, b in lines {
+    if b == ':' and is_after_cr { return true }
+
+    if b == '\n' {
+      is_line_start = true
+    } else if b == '\r' and not lines[at..].starts_with("\r\n") {
+      is_after_cr = true
+      is_line_start = false
+    } else if is_line_start and not b.is_space() {
+      is_after_cr = false
+      is_line_start = false
+    }
+  }
+
+  false
 }
 
 fn mailboxes(message: mime.Part, name: Str) -> List<Mailbox> {

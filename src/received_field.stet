@@ -41,12 +41,8 @@ fn is_misread(value: [u8], found: [Mailbox]) -> Bool {
     .any(entry => hides_more(entry, addresses))
 }
 
-// True if the text between two commas has an address that isn't one of `addresses`, or a header.
+// True if the text between two commas has an address that isn't one of `addresses`.
 fn hides_more(entry: [u8], addresses: Set<List<u8>>) -> Bool {
-  // Some programs end a line at a lone CR, so what looks like a group after one may be a Bcc
-  // header.
-  if entry.cut('\r').1 is some(next_line) and next_line.has(':') { return true }
-
   if entry.cut('>').1 is some(after) and (after.has('<') or after.has('@')) { return true }
 
   entry.cut('<').0

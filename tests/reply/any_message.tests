@@ -113,6 +113,7 @@ test "a damaged message is refused, or gives a reply that composes" (damage: [(u
 
   draft = reply(received, answer(), audience: :everyone) catch problem {
     expect problem is :no_from_address | :invalid_address(_)
+      or (problem is :invalid_header(_) and received.has('\r'))
     return
   }
 

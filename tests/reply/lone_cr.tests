@@ -9,6 +9,10 @@ test "a header that may hide another after a lone CR refuses any reply" {
     "Subject: Your order\rBcc: boss@example.com",
     "References: <a@x.test>\rBcc: <boss@example.com>",
     "X-Note: a\rCc: bo@example.org",
+    "Cc: a@x.test,\rBcc: boss@x.test",
+    "Reply-To: \"\ta\r\u{85}Bcc: e@x \" <z@x>",
+    "Message-ID: <c\rBcc:e@x>",
+    "Subject: a\n b\r c: d",
   )
   name = field.cut(':').0
   expect reply(from_ann([field]), answer(), [], each(Audience.all)) fails :invalid_header(name)

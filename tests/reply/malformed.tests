@@ -23,7 +23,6 @@ test "a header that may hide or invent someone is refused, only if it's needed" 
     "a@x.test: b@x.test;",
     `"a@x, b@x`,
     "(a@x",
-    "a@x.test,\rBcc: boss@x.test",
   )
   expect reply(from_zoe(["Cc: {value}"]), answer(), audience: :everyone) fails :invalid_address(_)
   expect reply(from_zoe(["Cc: {value}"]), answer()) succeeds
@@ -70,7 +69,13 @@ table Piece | text: Str {
 type Line = List<Piece> where it.size <= 8
 
 test "any header is refused, or gives exactly the people that it openly names" (line: Line) {
-  found = copied(line.map(piece => piece.text).join("")) else return
+  cc = line.map(piece => piece.text).join("")
+  if line.has(:blind) {
+    expect reply(from_zoe(["Cc: {cc}"]), answer(), audience: :everyone) fails :invalid_header("Cc")
+    return
+  }
+
+  found = copied(cc) else return
   named = line.filter(piece => piece is :ann | :bo | :cy).map(piece => "{piece.name}@x.test")
   expect found.words().list().sorted().join(" ") == Set.of(named).keys().sorted().join(" ")
 }

@@ -94,9 +94,12 @@ test "of a repeated header, the first counts" {
 }
 
 test "a name's control characters become spaces" {
-  name = each("=?utf-8?q?_a=0D=0ABcc:_e=40x=09?=", "\"\ta\r\u{85}Bcc: e@x \"")
+  (name, shown) = each(
+    ("=?utf-8?q?_a=0D=0ABcc:_e=40x=09?=", "a  Bcc: e@x"),
+    ("\"\ta\r\u{85}Bcc e@x \"", "a  Bcc e@x"),
+  )
   draft = reply(from_zoe(["From: {name} <z@x>"]), answer())
-  expect draft.to == [Mailbox("z@x", "a  Bcc: e@x")] and composed(draft).recipients == ["z@x"]
+  expect draft.to == [Mailbox("z@x", shown)] and composed(draft).recipients == ["z@x"]
 }
 
 test "an address that can't be sent to is refused, only if it would be added" {

@@ -44,7 +44,7 @@ test "an id that isn't printable ASCII in angle brackets, or can't fit on a line
     "<c d@x>",
     "<c\td@x>",
     "<c\u{7f}@x>",
-    "<c\rBcc:e@x>",
+    "<c\rd@x>",
     "=?utf-8?q?=3Cc@x=3E?=",
     "<{"c".repeat(996)}>",
   )
