@@ -55,6 +55,7 @@ table Piece | text: Str {
   ann       | " ann@x.test "
   bo        | " <bo@x.test> "
   cy        | " <cy@x.test> "
+  di        | ` "di"@x.test `
   word      | "Lee"
   comma     | ","
   colon     | ":"
@@ -76,6 +77,6 @@ test "any header is refused, or gives exactly the people that it openly names" (
   }
 
   found = copied(cc) else return
-  named = line.filter(piece => piece is :ann | :bo | :cy).map(piece => "{piece.name}@x.test")
+  named = line.filter(piece => piece is :ann | :bo | :cy | :di).map(piece => "{piece.name}@x.test")
   expect found.words().list().sorted().join(" ") == Set.of(named).keys().sorted().join(" ")
 }

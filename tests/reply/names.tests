@@ -47,3 +47,75 @@ test "an address of mine isn't taken for a lost recipient, even if it can't be s
   expect reply(received, answer(), ["a, b@x.test", "help.desk"], :everyone).cc
     == [Mailbox("cy@x.test"), Mailbox("bo@x.test", "Lee, B.J.")]
 }
+
+// Ways to write a recipient that a lenient parser may take for words of a name.
+table Recipient  | text: Str {
+  plain          | "zoe@example.org"
+  quoted_start   | `"z..e"@example.org`
+  quoted         | `"zoe@example.org"`
+  mistyped       | "zoe.example.org"
+  numbered       | "zoe.2"
+  cyrillic       | "зоя.рф"
+  quoted_pieces  | `"zoe".(a, b)"example"`
+  base64         | "=?utf-8?b?Wm/DqyA8em9lQGV4YW1wbGUub3JnPg==?="
+  quoted_encoded | `"=?utf-8?q?zoe=40example?="`
+  two_words      | "=?utf-8?q?zoe.?=\n =?utf-8?q?example?="
+  in_parentheses | "=?utf-8?q?Martin,_Zoe_(zoe=40example)?="
+}
+
+// Words that may start a name, and how they're shown.
+table Surname | text: Str                      | shown: Str {
+  plain       | "Lee"                          | "Lee"
+  junior      | "Lee Jr."                      | "Lee Jr."
+  saint       | "St. John"                     | "St. John"
+  quoted      | `"Lee; Jr., \"L\""`            | `Lee; Jr., "L"`
+  commented   | "Lee(x.test, e@x.test)"        | "Lee"
+  encoded     | "=?utf-8?q?M=C3=BCller,_Jr.?=" | "Müller, Jr."
+}
+
+// The words just before an address, which may have a dot or an @.
+table Forename | text: Str                      | shown: Str {
+  plain        | "Bo"                           | "Bo"
+  initials     | "B.J."                         | "B.J."
+  handle       | "Bo@Acme"                      | "Bo@Acme"
+  quoted       | `"e@x.test, Bo"`               | "e@x.test, Bo"
+  commented    | "B.J.(e@x.test, a)"            | "B.J."
+  encoded      | "=?utf-8?q?e=40x.test=2C_Bo?=" | "e@x.test, Bo"
+  bare_comma   | "=?utf-8?q?B.J.,_[ext]?="      | "B.J., [ext]"
+}
+
+type Entry = recipient(Recipient) | surname(Surname) | empty
+type Entries = List<Entry> where it.size <= 3
+
+// What comes before Bo's entries.
+table Opening | text: Str {
+  nothing     | ""
+  person      | "Lee, A.J. <help@example.com>, "
+  group       | "team.example: help@example.com, "
+  new_group   | "team.example: "
+}
+
+test "words before a comma start the next name, unless any of them is a recipient" (
+  opening: Opening,
+  entries: Entries,
+) {
+  forename = each(Forename.all)
+  var cc = copy opening.text, name = ""
+  for entry in entries {
+    match entry {
+      :recipient(recipient) => cc.add("{recipient.text}, ")
+      :surname(surname) => {
+        cc.add("{surname.text}, ")
+        name.add("{surname.shown}, ")
+      }
+      :empty => cc.add(", ")
+    }
+  }
+
+  cc.add("{forename.text} <bo@example.org>")
+  if entries.any(entry => entry is :recipient(_)) {
+    expect copied(cc) fails :invalid_address(_)
+  } else {
+    expect copied(cc) == [Mailbox("bo@example.org", name + forename.shown)]
+  }
+}
