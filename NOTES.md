@@ -54,8 +54,11 @@
 - A received address header can't be read if it has a `<` with no `>`, a `>` in an unquoted name, two
   addresses with no comma between them, or an address with an unclosed quote or comment in it. It's
   refused only if the reply would take recipients from it.
-- An unquoted word in a received name is taken for a second address if it has an @ and then a dot, as
-  in `bo@x.test Ann <ann@x.test>`, unless that header names the same address.
+- A word in a received name is taken for a second address if it has an @ outside quotes and encoded
+  words, and then a dot, as in `"bo"@x.test Ann <ann@x.test>`, unless that header names the same
+  address. So is a word after the `>` with an @ that's encoded, or is outside quotes.
+- In the rule on words before a comma, a letter or a digit may be in any script. A comment or a
+  group's name isn't among those words.
 - A received `<>` with no name is nobody, so `From: <>` is no From address. With a name, it's an
   address that can't be sent to.
 - The addresses that I list as mine are only compared, so one that can't be sent to isn't refused.

@@ -1,4 +1,5 @@
 // Reads the value of one field of a received message. Its sender could have written anything there.
+import unicode
 import extra/mime
 import ../mail_composer { Mailbox }
 import ./field { Word }
@@ -31,8 +32,10 @@ pub fn mailboxes_in(value: [u8]) -> List<Mailbox> {
 fn is_misread(value: [u8], found: [Mailbox]) -> Bool {
   _ = mime.parse_mailboxes_strict(value) catch _ { return true }
 
+  if joins_address_to_name(value, found) { return true }
+
   // If a quote or a comment isn't closed, the parser reads each " and ( as an apostrophe.
-  syntax = without_asides(value)
+  syntax = syntax_of(value)
   if syntax is none and found.any(mailbox => mailbox.address.has('\'')) { return true }
 
   addresses = Set.of(found.map(mailbox => word_key(mailbox.address)))
@@ -41,9 +44,60 @@ fn is_misread(value: [u8], found: [Mailbox]) -> Bool {
     .any(entry => hides_more(entry, addresses))
 }
 
+// The parser takes words with no address before a comma for the start of the next name, as in
+// Lee, Bo <bo@x.test>. This is true if any such words may be a recipient of their own.
+fn joins_address_to_name(value: [u8], found: [Mailbox]) -> Bool {
+  if not found.any(one => one.name.has(',') and may_hold_address(one.name)) { return false }
+
+  // It joins nothing across a semicolon, so a second reading shows how much of a name is its own.
+  names = found.map(one => one.name).filter(name => not name.is_empty())
+  own_names = mime.parse_mailboxes_lossy(with_semicolons(value))
+    .map(one => on_one_line(one.name))
+    .filter(name => not name.is_empty())
+  if own_names.size != names.size { return true }
+
+  for at, name in names {
+    joined = name.replace(",", ";").trim_suffix(own_names[at].replace(",", ";"))
+    if may_hold_address(joined) { return true }
+  }
+
+  false
+}
+
+// True if the words have an @, or a dot directly before a letter or a digit.
+fn may_hold_address(words: Str) -> Bool {
+  var is_after_dot = false
+  for c in words.chars {
+    if c == '@' or (is_after_dot and (unicode.is_letter(c) or unicode.is_digit(c))) { return true }
+    is_after_dot = c == '.'
+  }
+
+  false
+}
+
+// Turns each comma into a semicolon, unless that would split an encoded word.
+fn with_semicolons(value: [u8]) -> List<u8> {
+  var changed = copy value, at = 0
+  while at < value.size {
+    if value[at] == ',' { changed[at] = ';' }
+    at += encoded_word_size(value[at..]) else 1
+  }
+
+  changed
+}
+
+// The size of the =?charset?encoding?text?= that `text` starts with.
+fn encoded_word_size(text: [u8]) -> Size? {
+  var rest = try text.strip_prefix("=?")
+  for _ in 0..3 { rest = try rest.cut('?').1 }
+  text.size - (try rest.strip_prefix("=")).size
+}
+
 // True if the text between two commas has an address that isn't one of `addresses`.
 fn hides_more(entry: [u8], addresses: Set<List<u8>>) -> Bool {
-  if entry.cut('>').1 is some(after) and (after.has('<') or after.has('@')) { return true }
+  if entry.cut('>').1 is some(after) and not after.is_empty() {
+    if after.has('<') or mime.decode_header_text(after).has('@') { return true }
+  }
 
   entry.cut('<').0
     .split_where(b => b.is_space() or b is ':' | '>')
@@ -60,14 +114,14 @@ fn looks_like_address(word: [u8]) -> Bool {
 }
 
 // Some programs repeat an address as its own name, in apostrophes or in another letter case.
-fn word_key(word: [u8]) -> List<u8> { word.trim_chars("'").lower_ascii() }
+fn word_key(word: [u8]) -> List<u8> { word.trim_chars("'").map(b => inert(b).lower_ascii()) }
 
 // The ids that can be sent on, from a value that's still folded. mime.parse_message_ids would drop
 // the spaces and parentheses inside one, and so give an id that no message has.
 pub fn ids_in(folded: [u8]) -> List<Word> {
   // Some programs fold in the middle of a long id.
   value = folded.split('\n').list().flat_map(line => line.trim())
-  (without_asides(value) else value).split('<').list()[1..].filter_map(id_before_bracket)
+  (syntax_of(value) else value).split('<').list()[1..].filter_map(id_before_bracket)
 }
 
 fn id_before_bracket(text: [u8]) -> Word? {
@@ -77,9 +131,10 @@ fn id_before_bracket(text: [u8]) -> Word? {
   Word.of("<{try id.utf8()}>")
 }
 
-// The value without the comments and quoted strings that are outside angle brackets, since any
-// punctuation may be in those. Returns none if one of them isn't closed.
-fn without_asides(value: [u8]) -> List<u8>? {
+// The value without the comments and quotation marks that are outside angle brackets. What was in
+// quotes may be the start of an address, so it stays, but is made inert. Returns none if a comment
+// or a quote isn't closed.
+fn syntax_of(value: [u8]) -> List<u8>? {
   var kept = List<u8>(), comment_depth = 0
   var is_quoted = false, is_bracketed = false, is_escaped = false
   for b in value {
@@ -93,6 +148,7 @@ fn without_asides(value: [u8]) -> List<u8>? {
       }
 
       is_escaped = b == '\\' and not is_escaped
+      if is_quoted and not is_escaped { kept.push(inert(b)) }
     } else if b == '"' and not is_bracketed {
       is_quoted = true
     } else if b == '(' and not is_bracketed {
@@ -104,6 +160,11 @@ fn without_asides(value: [u8]) -> List<u8>? {
   }
 
   if is_quoted or comment_depth > 0 { none } else { kept }
+}
+
+// Replaces a byte that would end a word or mark an address with one that no valid address has.
+fn inert(b: u8) -> u8 {
+  if b.is_space() or b is '@' | '<' | '>' | ',' | ';' | ':' { '"' } else { b }
 }
 
 // Removes the quotes round the part before the @. The composer puts back any that are needed.

@@ -48,10 +48,8 @@ test "an address of mine isn't taken for a lost recipient, even if it can't be s
     == [Mailbox("cy@x.test"), Mailbox("bo@x.test", "Lee, B.J.")]
 }
 
-// Ways to write a recipient that a lenient parser may take for words of a name.
+// Recipients that can't be read, which a lenient parser may take for words of a name.
 table Recipient  | text: Str {
-  plain          | "zoe@example.org"
-  quoted_start   | `"z..e"@example.org`
   quoted         | `"zoe@example.org"`
   mistyped       | "zoe.example.org"
   numbered       | "zoe.2"
@@ -87,12 +85,14 @@ table Forename | text: Str                      | shown: Str {
 type Entry = recipient(Recipient) | surname(Surname) | empty
 type Entries = List<Entry> where it.size <= 3
 
-// What comes before Bo's entries.
-table Opening | text: Str {
-  nothing     | ""
-  person      | "Lee, A.J. <help@example.com>, "
-  group       | "team.example: help@example.com, "
-  new_group   | "team.example: "
+// What comes before Bo's entries, and who's copied from it.
+table Opening  | text: Str                          | address: Str? {
+  nothing      | ""                                 | none
+  plain        | "zoe@example.org, "                | "zoe@example.org"
+  quoted_start | `"z..e"@example.org, `             | "z..e@example.org"
+  me           | "Lee, A.J. <help@example.com>, "   | none
+  group        | "team.example: help@example.com, " | none
+  new_group    | "team.example: "                   | none
 }
 
 test "words before a comma start the next name, unless any of them is a recipient" (
@@ -116,6 +116,7 @@ test "words before a comma start the next name, unless any of them is a recipien
   if entries.any(entry => entry is :recipient(_)) {
     expect copied(cc) fails :invalid_address(_)
   } else {
-    expect copied(cc) == [Mailbox("bo@example.org", name + forename.shown)]
+    before: List<Mailbox> = if opening.address is some(address) { [Mailbox(address)] } else { [] }
+    expect copied(cc) == before + [Mailbox("bo@example.org", name + forename.shown)]
   }
 }
