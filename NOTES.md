@@ -17,6 +17,8 @@
 14. All that I put in a draft stays in the reply.
 15. A text file that goes as it is can be found in the message word for word.
 16. No file's content takes more room in the message than it would in base64.
+17. Every line of the quoted text is in the quotation, except whole uuencoded files and empty lines at
+    its end.
 
 ## Other rules
 - A message with no To and no Cc says `To: undisclosed-recipients:;`.
@@ -67,3 +69,5 @@
 - A received part is an attachment if it has a file's name, or any disposition but inline. So is all
   that's inside it.
 - A received Date that's empty counts as none.
+- A uuencoded file's mode is any octal number. A line of it is well formed if it has only characters
+  from a space to a backquote, and just as many groups of four as its first character calls for.

@@ -3,6 +3,7 @@ import codec
 import ./received { Received }
 import ./received_field { on_one_line }
 import ./transfer { with_crlf }
+import ./uuencoded
 
 pub type Quotation { heading: Text, lines: List<Text> }
 
@@ -11,9 +12,10 @@ const markup_chars = ascii_set("&<>")
 // Returns none if there's nothing to quote.
 pub fn Quotation.of(received: Received) -> Quotation? {
   text = with_crlf(received.text)
-  lines = text.split_text("\r\n")
+  var lines = uuencoded.without_files(text.split_text("\r\n"))
   last = try lines.find_last_where(line => not line.is_empty())
-  Quotation { heading: heading_for(received), lines: lines[..last + 1].map(line => copy line) }
+  lines.truncate(last + 1)
+  Quotation { heading: heading_for(received), lines }
 }
 
 fn heading_for(received: Received) -> Text {

@@ -94,7 +94,7 @@ fn header_text(message: mime.Part, name: Str) -> Text {
 fn first_text(entity: mime.Part) -> Text? {
   if is_attachment(entity.headers) { return none }
 
-  if entity.headers.content_type() == "text/plain" { return without_files(entity.text_lossy()) }
+  if entity.headers.content_type() == "text/plain" { return entity.text_lossy() }
 
   // An attached message has parts too.
   if not entity.is_multipart { return none }
@@ -104,13 +104,6 @@ fn first_text(entity: mime.Part) -> Text? {
   }
 
   none
-}
-
-// Leaves out any file that's uuencoded in the text. The parser copies a part's header for each such
-// file, so it's given a short header, and not the sender's, which could use up all the memory.
-fn without_files(text: Str) -> Text {
-  message = "Content-Type: text/plain; charset=utf-8\n\n{text}"
-  mime.parse(message, limits).0.body_parts("text/plain").map(piece => piece.text_lossy()).join("")
 }
 
 // RFC 2183 has a reader take any disposition that it doesn't know for an attachment. Some programs
