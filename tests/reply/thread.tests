@@ -53,8 +53,18 @@ test "an id that isn't printable ASCII in angle brackets, or can't fit on a line
   expect thread(["Message-ID: {id}", "References"]) == "- / -"
 }
 
+test "an id that another program could decode into a header is ignored" {
+  id = each(
+    "<=?utf-8?q?a=0D=0ABcc:_e@x.test=0D=0AX:_?={"a".repeat(40)}@x.test>",
+    "<c=\n ?d@x.test>",
+  )
+  expect thread(["References: <a@x.test> <b=?c@x.test>", "Message-ID: {id}"]) == "- / <a@x.test>"
+  expect thread(["References", "Message-ID", "In-Reply-To: {id} <b@x>"]) == "- / <b@x>"
+  expect thread(["References", "Message-ID: {id} <d@x>"]) == "<d@x> / <d@x>"
+}
+
 test "any other id is kept as it is" {
-  id = each("<c>", "<c(d)@x>", `<c"d@X>`, "<{"c".repeat(995)}>")
+  id = each("<c>", "<c(d)@x>", `<c"d@X>`, "<CA+x=y?z@x.test>", "<{"c".repeat(995)}>")
   expect thread(["Message-ID: {id}", "References"]) == "{id} / {id}"
 }
 
