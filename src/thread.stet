@@ -23,8 +23,9 @@ pub fn headers_after(own: [Header], received: Received) -> List<Header> fails Pr
   header_of("In-Reply-To", parent) + header_of("References", shortened(ancestors + parent))
 }
 
+// True if it's one of the thread's two headers, and has nothing that a reader would decode.
 pub spec fn is_thread_header(header: Header) -> Bool {
-  header.name == "In-Reply-To" or header.name == "References"
+  (header.name == "In-Reply-To" or header.name == "References") and not header.value.contains("=?")
 }
 
 // The first id names the whole thread, and the last ones place the reply in it.
