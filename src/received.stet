@@ -3,8 +3,7 @@
 import system
 import extra/mime
 import ../mail_composer { Mailbox, Problem }
-import ./field { Word }
-import ./received_field { ids_in, mailboxes_in, on_one_line }
+import ./received_field { Id, ids_in, mailboxes_in, on_one_line }
 
 pub data Received {
   from: List<Mailbox>,
@@ -13,9 +12,9 @@ pub data Received {
   cc: List<Mailbox>,
   subject: Text,
   date: Text,
-  message_ids: List<Word>,
-  in_reply_to: List<Word>,
-  references: List<Word>,
+  message_ids: List<Id>,
+  in_reply_to: List<Id>,
+  references: List<Id>,
   text: Text,
 } where not from.is_empty()
 
@@ -80,7 +79,7 @@ fn mailboxes(message: mime.Part, name: Str) -> List<Mailbox> {
   mailboxes_in(message.headers.get(name) else [])
 }
 
-fn ids(message: mime.Part, name: Str) -> List<Word> {
+fn ids(message: mime.Part, name: Str) -> List<Id> {
   fields = message.headers.fields()
   found = fields.first_where(one => one.name.equals_no_case_ascii(name)) else return []
   ids_in(found.value)

@@ -1,7 +1,7 @@
 // The headers that a mail program uses to put a reply in its thread.
 import ../mail_composer { Header, Problem }
-import ./field { Word }
 import ./received { Received }
+import ./received_field { Id }
 
 const max_references = 20
 
@@ -29,10 +29,20 @@ pub spec fn is_thread_header(header: Header) -> Bool {
 }
 
 // The first id names the whole thread, and the last ones place the reply in it.
-fn shortened(ids: [Word]) -> List<Word> {
+fn shortened(ids: [Id]) -> List<Id> {
   if ids.size <= max_references { ids } else { ids[..1] + ids.last_items(max_references - 1) }
 }
 
-fn header_of(name: Str, ids: [Word]) -> List<Header> {
+fn header_of(name: Str, ids: [Id]) -> List<Header> {
+  claim every header in result { header.name == name and not header.value.contains("=?") }
+
+  proof joining_starts_no_encoded_word(ids)
   if ids.is_empty() { [] } else { [Header { name, value: ids.join(" ") }] }
+}
+
+proof fn joining_starts_no_encoded_word(ids: [Id]) {
+  claim not ids.join(" ").contains("=?")
+  decreases ids.size
+
+  if ids.size > 1 { joining_starts_no_encoded_word(ids[..ids.size - 1]) }
 }
