@@ -1,23 +1,29 @@
 // Applications pass on file names that their own users chose.
 import mail_composer { Attachment, Draft, Picture }
+import extra/mime
 import ./helpers { blank, composed, parsed }
 
 type Place = attachment | picture_in_html | picture_alone
 
-// The name that a reader gets, before it makes that safe to save.
-fn read_back(place: Place, file_name: Str) -> Text? {
+// The header of a message's one file.
+fn header_of(place: Place, file_name: Str, media_type: Str) -> mime.Headers {
   var draft = Draft { ..blank(), text: "Hi\n" }
   if place == :attachment {
-    draft.attachments.push(Attachment { file_name, bytes: [1] })
+    draft.attachments.push(Attachment { file_name, bytes: [1], media_type })
   } else {
-    draft.pictures.push(Picture { id: "a", media_type: "image/png", bytes: [1], file_name })
+    draft.pictures.push(Picture { id: "a", media_type, bytes: [1], file_name })
   }
 
   if place == :picture_in_html { draft.html = "a" }
 
   message = composed(draft)
   [file] = parsed(message).attachments() else panic("there's one file")
-  file.headers.param_strict("Content-Disposition", "filename")
+  file.headers
+}
+
+// The name that a reader gets, before it makes that safe to save.
+fn read_back(place: Place, file_name: Str) -> Text? {
+  header_of(place, file_name, "image/png").param_strict("Content-Disposition", "filename")
 }
 
 test "a name with a direction override is refused" {
@@ -66,4 +72,20 @@ test "any name reads back as it's given, or is refused for an override or a cont
   } else {
     expect read_back(place, name) == name
   }
+}
+
+test "a media type with an encoded name is refused" {
+  parameters = each(
+    "name*=utf-8''bill%E2%80%AEfdp.exe",
+    "name*0*=utf-8''bill%E2%80; name*1*=%AEfdp.exe",
+    `NAME="=?utf-8?q?bill=E2=80=AEfdp.exe?="`,
+    "filename*=utf-8''re%C3%A7u.pdf",
+  )
+  given = "application/octet-stream; {parameters}"
+  expect header_of(each(Place.all), each("", "a.pdf"), given) fails :invalid_media_type(given)
+}
+
+test "a media type keeps a plain name, and any other parameter that's encoded" {
+  given = "application/octet-stream; {each(`name="bill.pdf"`, "title*=utf-8''re%C3%A7u")}"
+  expect header_of(each(Place.all), each("", "a.pdf"), given).get("Content-Type") == given.bytes
 }
