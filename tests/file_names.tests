@@ -89,3 +89,40 @@ test "a media type keeps a plain name, and any other parameter that's encoded" {
   given = "application/octet-stream; {each(`name="bill.pdf"`, "title*=utf-8''re%C3%A7u")}"
   expect header_of(each(Place.all), each("", "a.pdf"), given).get("Content-Type") == given.bytes
 }
+
+table Key    | text: Str  | is_name: Bool {
+  lower_name | "name"     | true
+  upper_name | "NAME"     | true
+  filename   | "FileName" | true
+  title      | "title"    | false
+  longer     | "names"    | false
+  prefixed   | "x-name"   | false
+}
+
+// Ways to try to put U+202E in a parameter called KEY.
+table Form      | text: Str                            | is_encoded: Bool {
+  escaped       | "KEY=a%E2%80%AEb"                    | false
+  utf7          | `charset=utf-7; KEY="a+IC4-*"`       | false
+  utf16         | `charset=utf-16le; KEY=". a. "`      | false
+  extended      | "KEY*=utf-8''a%E2%80%AEb"            | true
+  other_charset | "KEY*=utf-16be'en'%20%2E"            | true
+  sections      | "KEY*1*=%AEb;KEY*0*=utf-8''a%E2%80"  | true
+  word          | `KEY="a =?utf-8?b?4oCu?="`           | true
+  split_word    | `KEY*0="="; KEY*1="?utf-8?b?4oCu?="` | true
+}
+
+type Parameters = List<(Key, Form)> where it.size <= 3
+
+test "no media type gives a file a name with an override" (parameters: Parameters, place: Place) {
+  written = parameters.map(((key, form)) => form.text.replace("KEY", key.text))
+  given = "{each("application/pdf", "text/plain", "message/rfc822")}; {written.join("; ")}"
+  has_encoded_name = parameters.any(((key, form)) => key.is_name and form.is_encoded)
+  header = header_of(place, "", given) catch problem {
+    expect has_encoded_name and problem == :invalid_media_type(given)
+    return
+  }
+
+  name = header.param_strict("Content-Type", each("name", "filename")) else ""
+  expect not name.contains("\u{202e}")
+  expect not has_encoded_name
+}
