@@ -19,6 +19,7 @@
 16. No file's content takes more room in the message than it would in base64.
 17. Every line of the quoted text is in the quotation, except whole uuencoded files and empty lines at
     its end.
+18. No file's name reads back with a direction override, however I supplied it.
 
 ## Other rules
 - A message with no To and no Cc says `To: undisclosed-recipients:;`.
@@ -45,6 +46,7 @@
   and after its last line.
 - A file's media type is never guessed. A parameter's value can't have a semicolon or a backslash.
 - A charset in one of RFC 2231's forms, such as `charset*=` or `charset*0=`, counts as one that I gave.
+  Any `*` right after `charset`, `name` or `filename` is taken for one of those forms.
 - An application's own header can't be Bcc, Resent-Bcc or one that the composer writes. If its
   value is ASCII, each run of spaces and tabs in it is sent as one space, and it may hold words
   that I encoded myself.

@@ -28,7 +28,7 @@ pub fn MediaType.parse(given: Str) -> MediaType? {
     if parameter.is_empty() { continue }
 
     (name, value) = parameter.cut('=')
-    if not (is_token(name) and is_value(try value)) { return none }
+    if not (is_token(name) and is_value(try value)) or is_encoded_name(parameter) { return none }
     pieces.push(parameter)
   }
 
@@ -61,6 +61,14 @@ pub fn MediaType.words_for(self, bytes: [u8]) -> List<Word> {
 // RFC 2231 puts a * after the name of a parameter that's encoded or split, as in charset*0=.
 fn is_charset(parameter: Str) -> Bool {
   parameter.cut('=').0.cut('*').0.equals_no_case_ascii("charset")
+}
+
+// A reader takes a file's name from either of these, and an encoded one could hide a direction
+// override.
+fn is_encoded_name(parameter: Str) -> Bool {
+  (name, rfc2231_suffix) = parameter.cut('=').0.cut('*')
+  name.lower_ascii() is "name" | "filename"
+    and (rfc2231_suffix is not none or parameter.contains("=?"))
 }
 
 fn is_token(text: Str) -> Bool {

@@ -1,11 +1,11 @@
 // Applications pass on file names that their own users chose.
 import mail_composer { Attachment, Draft, Picture }
 import extra/mime
-import ./helpers { blank, composed, parsed }
+import ./helpers { blank, composed, leaves, parsed }
 
 type Place = attachment | picture_in_html | picture_alone
 
-// The header of a message's one file.
+// The header of a message's one file, which follows its bodies.
 fn header_of(place: Place, file_name: Str, media_type: Str) -> mime.Headers {
   var draft = Draft { ..blank(), text: "Hi\n" }
   if place == :attachment {
@@ -17,8 +17,9 @@ fn header_of(place: Place, file_name: Str, media_type: Str) -> mime.Headers {
   if place == :picture_in_html { draft.html = "a" }
 
   message = composed(draft)
-  [file] = parsed(message).attachments() else panic("there's one file")
-  file.headers
+  parts = leaves(parsed(message))
+  expect parts.size == if place == :picture_in_html { 3 } else { 2 }
+  parts[parts.size - 1].headers
 }
 
 // The name that a reader gets, before it makes that safe to save.

@@ -31,6 +31,10 @@ pub fn parsed(message: Message) -> mime.Part {
   root
 }
 
+pub fn leaves(entity: mime.Part) -> List<mime.Part> {
+  if entity.is_multipart { entity.parts.flat_map(leaves) } else { [entity] }
+}
+
 pub fn field_names(entity: mime.Part) -> Text {
   entity.headers.fields().map(field => field.name).join(" ")
 }

@@ -2,7 +2,7 @@
 // should read as is worked out from the draft alone.
 import mail_composer { Attachment, Draft, Header, Mailbox, Message, Picture }
 import extra/mime
-import ./helpers { composed, field_names, parsed, token }
+import ./helpers { composed, field_names, leaves, parsed, token }
 
 // What a reader could trim, decode, or take for punctuation or a boundary.
 table Piece | text: Str {
@@ -130,10 +130,6 @@ fn expect_header(root: mime.Part, plan: Plan) {
   }
 
   expect field_names(root).cut_text(" Content-Type").0 == "{names} MIME-Version"
-}
-
-fn leaves(entity: mime.Part) -> List<mime.Part> {
-  if entity.is_multipart { entity.parts.flat_map(leaves) } else { [entity] }
 }
 
 // What a reader gets from a part that has no parts of its own.
