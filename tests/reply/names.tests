@@ -26,6 +26,15 @@ test "a recipient who'd become part of a name is refused, only if the header is 
   expect reply("{start} {value}\n", answer()) fails :invalid_address(value)
 }
 
+test "a comma still counts in what only looks like an encoded word" {
+  value = each(
+    "=? zoe.example.org, =?utf-8?q?=C3=89lo?= <bo@example.org>",
+    "=?utf-8?zoe.example.org, Bo?x?= <bo@example.org>",
+    "=?zoe.example.org,Bo?q?x?= <bo@example.org>",
+  )
+  expect copied(value) fails :invalid_address(value)
+}
+
 fn name_of(written: Str) -> Text {
   found = copied("{written} <bo@example.org>")
   expect found.map(mailbox => mailbox.address) == ["bo@example.org"]
