@@ -88,8 +88,11 @@ fn with_semicolons(value: [u8]) -> List<u8> {
 
 // The size of the =?charset?encoding?text?= that `text` starts with.
 fn encoded_word_size(text: [u8]) -> Size? {
-  var rest = try text.strip_prefix("=?")
-  for _ in 0..3 { rest = try rest.cut('?').1 }
+  (charset, after_charset) = (try text.strip_prefix("=?")).cut('?')
+  (encoding, after_encoding) = (try after_charset).cut('?')
+  if charset.has(',') or encoding.lower_ascii() is not "b" | "q" { return none }
+
+  rest = try (try after_encoding).cut('?').1
   text.size - (try rest.strip_prefix("=")).size
 }
 

@@ -30,7 +30,7 @@ test "a comma still counts in what only looks like an encoded word" {
   value = each(
     "=? zoe.example.org, =?utf-8?q?=C3=89lo?= <bo@example.org>",
     "=?utf-8?zoe.example.org, Bo?x?= <bo@example.org>",
-    "=?zoe.example.org,Bo?q?x?= <bo@example.org>",
+    "=?zoe.example.org, Bo?q?x?= <bo@example.org>",
   )
   expect copied(value) fails :invalid_address(value)
 }
@@ -47,6 +47,7 @@ test name_of {
   "=?utf-8?q?M=C3=BCller?=, Bo"       => "Müller, Bo"
   `"zoe@example.org, Bo"`             => "zoe@example.org, Bo"
   "=?utf-8?q?zoe=40example.org,_Bo?=" => "zoe@example.org, Bo"
+  "=?zoe.example.org,Bo?q?x?="        => "=?zoe.example.org,Bo?q?x?="
   "Lee, B.J."                         => "Lee, B.J."
   `"bo"@example.org`                  => "bo@example.org"
 }
