@@ -1,6 +1,18 @@
 # Notes
 
+## Open questions
+- Should a line that's neither a header nor indented always start the body? It's meant to, as a limit
+  that stays, but where the headers then end properly it has always continued the header before it.
+  For now that stays, as it keeps a later Bcc out of the quotation. Its cost is that a damaged Bcc
+  line just after a Cc, such as one with a byte order mark before it, is read as more of that Cc.
+- Should other parameters of a media type be refused if they have an encoded backslash? Python's
+  `policy.default` misreads `a/b; x*=utf-8''a%5C; y*=utf-8''%3B%20name%3Dbill%E2%80%AEfdp.exe%3B`, on
+  a file with no name, as a name with U+202E. By the RFCs it has no name, so rule 18 holds. For now
+  it's accepted, since only `name` and `filename` are to be refused.
+
 ## Rules that must always hold
+Rules 11 and 13 hold within the limits that README.md gives under Replying.
+
 1. Nobody can tell from the message who got a blind copy.
 2. Everyone I address gets the message once, and nobody else gets it.
 3. Nothing that I supply, such as a subject, a name or a file's name, can start a new header.
@@ -12,6 +24,7 @@
 9. A UTF-8 text file that I attach without a charset reads back with its accents.
 10. An id or a link that fits on a line with its header's name starts on that line.
 11. A reply adds only people whom the received message openly names, never its blind copies and never me.
+    Nor does it show a received blind copy anywhere else.
 12. Nothing in a received message can put another header in my reply, or markup in my HTML.
 13. A reply drops nobody silently: an address that it would add but can't read or send to is refused.
 14. All that I put in a draft stays in the reply.
