@@ -38,6 +38,17 @@ fn long_header() {
   confirm(filled.headers[0].value.ends_with("<99999@x.test>"), "the last id")
 }
 
+// Names with a comma and a dot are read twice, and the subject's CRs are each checked for a colon.
+fn long_odd_header() {
+  cc = List.filled_by(100_000, n => "Lee, =? B.J. <c{n}@x.test>").join(",\n ")
+  surnames = "Lee, ".repeat(megabyte)
+  subject = "a\r".repeat(megabyte)
+  filled =
+    timed("long odd header", "To: {surnames}B.J. <b@x.test>\nCc: {cc}\nSubject: {subject}b\n\nHi")
+  confirm(filled.cc.size == 100_001 and filled.cc[0].name == "{surnames}B.J.", "the odd names")
+  confirm(filled.subject == "Re: {"a ".repeat(megabyte)}b", "the subject with CRs")
+}
+
 fn many_parts() {
   files = "--b\nContent-Type: image/png\n\na\n".repeat(100_000)
   filled =
@@ -52,6 +63,12 @@ fn many_uuencoded_files() {
   confirm(filled.text.ends_with("wrote:\n" + "> a\n".repeat(100_000)), "the text between files")
 }
 
+fn unfinished_files() {
+  text = "begin 644 a\n#0V%T\n".repeat(100_000) + "#0V%T\n".repeat(megabyte)
+  filled = timed("unfinished files", "\n{text}")
+  confirm(filled.text.count("\n> ") == text.count("\n"), "the lines of unfinished files")
+}
+
 // The parser reads 100 levels, so the text isn't found.
 fn deep_nesting() {
   levels = List.filled_by(100_000, n => "Content-Type: multipart/mixed; boundary={n}b\n\n--{n}b\n")
@@ -61,7 +78,9 @@ fn deep_nesting() {
 fn main() {
   long_text()
   long_header()
+  long_odd_header()
   many_parts()
   many_uuencoded_files()
+  unfinished_files()
   deep_nesting()
 }
