@@ -1,15 +1,5 @@
 # Notes
 
-## Open questions
-- Should a line that's neither a header nor indented always start the body? It's meant to, as a limit
-  that stays, but where the headers then end properly it has always continued the header before it.
-  For now that stays, as it keeps a later Bcc out of the quotation. Its cost is that a damaged Bcc
-  line just after a Cc, such as one with a byte order mark before it, is read as more of that Cc.
-- Should other parameters of a media type be refused if they have an encoded backslash? Python's
-  `policy.default` misreads `a/b; x*=utf-8''a%5C; y*=utf-8''%3B%20name%3Dbill%E2%80%AEfdp.exe%3B`, on
-  a file with no name, as a name with U+202E. By the RFCs it has no name, so rule 18 holds. For now
-  it's accepted, since only `name` and `filename` are to be refused.
-
 ## Rules that must always hold
 Rules 11 and 13 hold within the limits that README.md gives under Replying.
 
