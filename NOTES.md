@@ -1,66 +1,54 @@
 # Notes
 
 ## Rules that must always hold
-Rules 11 and 13 hold within the limits that README.md gives under Replying.
+Rules 11 and 12 hold within the limits that README.md gives for replies.
 
 1. Nobody can tell from the message who got a blind copy.
 2. Everyone I address gets the message once, and nobody else gets it.
-3. Nothing that I supply, such as a subject, a name or a file's name, can start a new header.
+3. Nothing that I supply, such as a subject, a name or a file's name, can start a new header. Nor can
+   anything in a received message, which also can't put markup in my reply's HTML.
 4. No boundary occurs inside a part that it encloses, even if the random bytes are known.
-5. Every attachment and picture decodes to exactly the bytes that I gave.
-6. The reader sees my subject, names and text as I wrote them, accents included.
+5. Every attachment and picture decodes to exactly the bytes that I gave, and takes no more room in the
+   message than it would in base64.
+6. The reader sees my subject, names and text as I wrote them, accents included. That goes for a UTF-8
+   text file that I attach without a charset, too.
 7. Any mail server can carry the message: it's ASCII, in lines of at most 998 bytes that end in CR LF.
-8. A mail program finds the addresses, links and ids that I put in a standard header of my own.
-9. A UTF-8 text file that I attach without a charset reads back with its accents.
-10. An id or a link that fits on a line with its header's name starts on that line.
+8. A mail program finds the addresses, links and ids that I put in a standard header of my own. In any
+   header, an id or a link that fits on a line with the header's name starts on that line.
+9. A text file that goes as it is can be found in the message word for word.
+10. No file's name reads back with a direction override, however I supplied it.
 11. A reply adds only people whom the received message openly names, never its blind copies and never me.
     Nor does it show a received blind copy anywhere else.
-12. Nothing in a received message can put another header in my reply, or markup in my HTML.
-13. A reply drops nobody silently: an address that it would add but can't read or send to is refused.
-14. All that I put in a draft stays in the reply.
-15. A text file that goes as it is can be found in the message word for word.
-16. No file's content takes more room in the message than it would in base64.
-17. Every line of the quoted text is in the quotation, except whole uuencoded files and empty lines at
+12. A reply drops nobody silently: an address that it would add but can't read or send to is refused.
+13. All that I put in a draft stays in the reply.
+14. Every line of the quoted text is in the quotation, except whole uuencoded files and empty lines at
     its end.
-18. No file's name reads back with a direction override, however I supplied it.
 
-## Other rules
+## Other rules for composing
 - A message with no To and no Cc says `To: undisclosed-recipients:;`.
-- An address in Bcc that I also show elsewhere stays where I showed it, and is delivered to once.
 - Domains are written in lower case. Two addresses that differ in case before the @ are two recipients.
 - An IP address in square brackets is kept as it's spelled, and only its characters are checked. So
   two spellings of one are two recipients.
+- An address can't have a quoted local part. One with stray dots before the @, such as
+  a..b@docomo.ne.jp, is put in quotes, in the delivery list too.
 - A blind copy's name is ignored, so it's never refused.
-- An empty subject writes no Subject header.
-- A draft with no content at all is an empty plain text message.
+- An empty subject writes no Subject header, and a file's empty name is left out.
 - A lone CR in a body is a line break. No line break is added to the end of a body.
 - A tab is the only control character that a subject, a name, a file's name or a header may have.
-- An address can't have a quoted local part, a % or a !, which can route mail to another domain. One
-  with stray dots before the @, such as a..b@docomo.ne.jp, is put in quotes, in the delivery list too.
 - A picture's id needs no @, and has to differ from the others. The HTML isn't searched for `cid:`
   links, so a picture that it doesn't show is still sent.
-- A file's name is sent as it's given, even if it has slashes or dots. An empty one is left out.
-- An attached message keeps its exact bytes, with any Bcc header of its own and any spaces at its
-  lines' ends. One that can't be sent as it is goes as application/octet-stream.
-- An attachment is a text file if its type starts with text/ and its bytes are valid UTF-8, whatever
-  charset I give it. Its encoding is chosen as a body's is.
-- A text file keeps its lone LFs and CRs, so one that has any is never 7bit.
-- The room that an encoding takes includes its line breaks. Base64 has one after every 76 characters,
-  and after its last line.
 - A file's media type is never guessed. A parameter's value can't have a semicolon or a backslash.
 - A charset in one of RFC 2231's forms, such as `charset*=` or `charset*0=`, counts as one that I gave.
   Any `*` right after `charset`, `name` or `filename` is taken for one of those forms.
-- An application's own header can't be Bcc, Resent-Bcc or one that the composer writes. If its
-  value is ASCII, each run of spaces and tabs in it is sent as one space, and it may hold words
-  that I encoded myself.
 - A line over 76 characters is written only for an attached message, or for one word, such as a long
   address or link, which may follow its header's name. A word that can't fit in 998 is refused.
 - The date has to be in the years 1900 to 9999. Random bytes after the first 16 are ignored.
+
+## Other rules for replying
 - A colon that's the first thing after a fold counts as being on a lone CR's line, since it would turn
   a Bcc into a group. The From line that starts a message in an mbox file counts as part of its header.
-- A received address header can't be read if it has a `<` with no `>`, a `>` in an unquoted name, two
-  addresses with no comma between them, or an address with an unclosed quote or comment in it. It's
-  refused only if the reply would take recipients from it.
+- A received address header also can't be read if it has a `<` with no `>`, a `>` in an unquoted name,
+  or an address with an unclosed quote or comment in it.
 - A word in a received name is taken for a second address if it has an @ outside quotes and encoded
   words, and then a dot, as in `"bo"@x.test Ann <ann@x.test>`, unless that header names the same
   address. So is a word after the `>` with an @ that's encoded, or is outside quotes.
