@@ -32,6 +32,25 @@ test "a file that has a charset, isn't text, is ASCII or isn't UTF-8 keeps its l
   expect is_labeled(attached([0x5a, 0x6f, 0xeb], "text/csv"), "text/csv")
 }
 
+// The media type and the encoding that a file with an accent is sent with.
+fn label_and_encoding(media_type: Str) -> (Text?, Text?) {
+  bytes = "Zoë Martin,4.50\r\n".bytes
+  attachments: List<Attachment> = [Attachment { file_name: "a", bytes, media_type }]
+  headers = parsed(composed(Draft { ..blank(), attachments })).headers
+  (headers.get_text("Content-Type"), headers.get_text("Content-Transfer-Encoding"))
+}
+
+test label_and_encoding {
+  "text/csv; NAME=a.csv"  => ("text/csv; NAME=a.csv; charset=utf-8", "quoted-printable")
+  "text/csv; charset*x=a" => ("text/csv; charset*x=a", "quoted-printable")
+  "a/b; x*=utf-8''a%5C"   => ("a/b; x*=utf-8''a%5C", "base64")
+}
+
+test "a parameter's value can't have a semicolon, even in quotes" {
+  given = `text/csv; note="a;b"`
+  expect label_and_encoding(given) fails :invalid_media_type(given)
+}
+
 table Essence | text: Str          | is_text: Bool {
   csv         | "text/csv"         | true
   shouted     | " TEXT/X-Anything" | true

@@ -82,6 +82,12 @@ test "an address is delivered to once, however its domain is spelled" {
   expect message.recipients == ["ann@x.test", "Ann@x.test", "jan@xn--mller-kva.de"]
 }
 
+test "two spellings of one IP address are two recipients" {
+  spellings: List<Text> = ["ann@[IPv6:::1]", "ann@[IPv6:0:0:0:0:0:0:0:1]"]
+  to = spellings.map(address => Mailbox(address))
+  expect composed(Draft { ..blank(), to }).recipients == spellings
+}
+
 test "a message needs a recipient, enough random bytes and a real date" {
   expect composed(Draft { ..blank(), to: [] }) fails :no_recipients
   expect compose(blank(), now(), random[..15]) fails :too_few_random_bytes

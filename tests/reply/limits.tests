@@ -1,4 +1,4 @@
-// README.md warns of these, since a reply may drop someone or show a blind copy.
+// README.md warns of these, since a reply may drop someone, show a blind copy or miss the text.
 import mail_composer { Draft, Mailbox, reply }
 import ./samples { answer, from_ann }
 
@@ -32,4 +32,34 @@ test "such a line continues the header before it, if the headers then end proper
     from_ann(["Subject: a", "b\rBcc: boss@x.test", "X-Note: c"]),
     answer(),
   ) fails :invalid_header("Subject")
+}
+
+test "a stray line after a Cc adds to it, even if it's a damaged Bcc" {
+  (line, address) = each(
+    ("cy@example.org", "cy@example.org"),
+    ("\u{feff}Bcc: boss@example.com", "boss@example.com"),
+  )
+  expect to_all(["Cc: bo@example.org,", line, "Subject: a"]).cc
+    == [Mailbox("bo@example.org"), Mailbox(address)]
+}
+
+test "a damaged Bcc is refused if no comma ends the Cc before it" {
+  fields: List<Text> = ["Cc: bo@example.org", "\u{feff}Bcc: boss@example.com", "Subject: a"]
+  expect to_all(fields) fails :invalid_address(_)
+}
+
+// A reply's text, if the received one is inside `depth` multiparts.
+fn text_at_depth(depth: Size) -> Text {
+  var body = "--0b\n\nHi\n--0b--"
+  for n in 1..depth {
+    body = "--{n}b\nContent-Type: multipart/mixed; boundary={n - 1}b\n\n{body}\n--{n}b--"
+  }
+
+  received = from_ann(["Content-Type: multipart/mixed; boundary={depth - 1}b"], body)
+  reply(received, answer(), [], :everyone).text
+}
+
+test "text that's inside more than 100 multiparts isn't found" {
+  expect text_at_depth(100) == "Voici.\n\nann@example.org wrote:\n> Hi\n"
+  expect text_at_depth(101) == "Voici."
 }

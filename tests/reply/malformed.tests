@@ -1,6 +1,6 @@
 // A lenient parser reads a malformed header of addresses without complaint, and may lose someone.
-import mail_composer { reply }
-import ./samples { answer, from_zoe }
+import mail_composer { Mailbox, reply }
+import ./samples { answer, from_ann, from_zoe }
 
 // The addresses that a reply to all takes from this Cc, or none if it's refused.
 fn copied(cc: Str) -> Text? {
@@ -79,4 +79,24 @@ test "any header is refused, or gives exactly the people that it openly names" (
   found = copied(cc) else return
   named = line.filter(piece => piece is :ann | :bo | :cy | :di).map(piece => "{piece.name}@x.test")
   expect found.words().list().sorted().join(" ") == Set.of(named).keys().sorted().join(" ")
+}
+
+test "a refusal holds the first address that can't be sent to, or else the whole header" {
+  (cc, at_fault) = each(
+    ("cy@example.org, Bo <bo@example.org", "cy@example.org, Bo <bo@example.org"),
+    ("a%b@x.test, Bo <bo@example.org", "a%b@x.test"),
+  )
+  expect reply(from_ann(["Cc: {cc}"]), answer(), [], :everyone) fails :invalid_address(at_fault)
+}
+
+test "empty angle brackets with no name are nobody" {
+  expect reply(from_ann(["Cc: <>, bo@example.org"]), answer(), [], :everyone).cc
+    == [Mailbox("bo@example.org")]
+}
+
+test "a From that can't be read is shown as it's written, if a Reply-To takes its place" {
+  received = "From: Ann <ann@example.org\nReply-To: desk@example.org\n\nHi"
+  draft = reply(received.replace("\n", each("\n", "\r\n")), answer(), [], :everyone)
+  expect draft.to == [Mailbox("desk@example.org")] and draft.cc.is_empty()
+  expect draft.text == "Voici.\n\nAnn <ann@example.org wrote:\n> Hi\n"
 }

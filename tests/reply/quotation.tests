@@ -1,6 +1,6 @@
 import mail_composer { Draft, reply }
 import ../helpers { composed, outline, parsed }
-import ./samples { answer, from_zoe }
+import ./samples { answer, from_ann, from_zoe }
 
 // The only body that a reader finds once the draft is composed, with LF for each CR LF.
 fn body(draft: Draft, media_type: Str = "text/plain") -> Text {
@@ -86,6 +86,17 @@ test "HTML, files and attached messages are never quoted" {
     "Content-Type: text/plain; name*=klingon''a\n\nHello",
   )
   expect quoted(multipart("mixed", [notes, page, other])) == ""
+}
+
+test "any disposition but inline makes a part an attachment, and an empty name doesn't" {
+  (field, text) = each(
+    ("Content-Disposition: form-data", "Second"),
+    (`Content-Type: text/plain; name=""`, "First"),
+  )
+  parts = "--b\n{field}\n\nFirst\n--b\n\nSecond\n--b--\n"
+  received = from_ann(["Content-Type: multipart/mixed; boundary=b"], parts)
+  expect reply(received, answer(), [], :everyone).text
+    == "Voici.\n\nann@example.org wrote:\n> {text}\n"
 }
 
 test "my HTML gains the quotation, with no markup from the received message" {
