@@ -14,10 +14,11 @@ import ./src/address { Address }
 import ./src/headers
 import ./src/layout
 import ./src/promises { Reading }
-import ./src/quotation { Quotation }
-import ./src/received { Received }
-import ./src/recipients as reply_recipients
-import ./src/thread
+import ./src/reply/addressees
+import ./src/reply/quotation { Quotation }
+import ./src/reply/received { Received }
+import ./src/reply/subject
+import ./src/reply/thread
 import ./src/visible { Visible }
 import ./src/wire
 
@@ -167,13 +168,13 @@ pub fn reply(
   claim if succeeds {
     Received.parse(received) returns original
       and every mailbox in result.to[(old draft).to.size..] + result.cc[(old draft).cc.size..] {
-        reply_recipients.may_add(mailbox, original, old draft, own_addresses)
+        addressees.may_add(mailbox, original, old draft, own_addresses)
       }
   }
 
   claim if succeeds and audience == :everyone {
     Received.parse(received) returns original
-      and reply_recipients.leaves_nobody_out(
+      and addressees.leaves_nobody_out(
         result.to + result.cc,
         original.to + original.cc,
         old draft,
@@ -187,13 +188,13 @@ pub fn reply(
 
   original = Received.parse(received)
   thread_headers = thread.headers_after(draft.headers, original)
-  added = reply_recipients.added_to(draft, original, own_addresses, audience)
+  added = addressees.added_to(draft, original, own_addresses, audience)
 
   var filled = draft
   filled.to += added.to
   filled.cc += added.cc
   filled.headers += thread_headers
-  if filled.subject.is_empty() { filled.subject = reply_subject(original.subject) }
+  if filled.subject.is_empty() { filled.subject = subject.replying_to(original) }
 
   if quote and Quotation.of(original) is some(quoted) {
     if not filled.text.is_empty() { filled.text = quoted.added_to_text(filled.text) }
@@ -201,11 +202,6 @@ pub fn reply(
   }
 
   filled
-}
-
-fn reply_subject(subject: Str) -> Text {
-  if subject.is_empty() { return "Re:" }
-  if subject.bytes.starts_with_no_case_ascii("re:") { subject } else { "Re: {subject}" }
 }
 
 fn text_and_id(draft: Visible, now: Moment, random: [u8], utc_offset: time.Offset) -> (Text, Text)

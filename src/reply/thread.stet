@@ -1,5 +1,5 @@
 // The headers that a mail program uses to put a reply in its thread.
-import ../mail_composer { Header, Problem }
+import ../../mail_composer { Header, Problem }
 import ./received { Received }
 import ./received_field { Id }
 

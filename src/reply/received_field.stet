@@ -1,8 +1,8 @@
 // Reads the value of one field of a received message. Its sender could have written anything there.
 import unicode
 import extra/mime
-import ../mail_composer { Mailbox }
-import ./field { Word }
+import ../../mail_composer { Mailbox }
+import ../field { Word }
 
 // Turns each control character into a space, and drops the spaces at the ends.
 pub fn on_one_line(text: Str) -> Text {

@@ -1,7 +1,7 @@
 // Chooses the people that a reply adds to its draft.
 import unicode
-import ../mail_composer { Audience, Draft, Mailbox, Problem }
-import ./address { Address }
+import ../../mail_composer { Audience, Draft, Mailbox, Problem }
+import ../address { Address }
 import ./received { Received }
 import ./received_field { without_quotes }
 

@@ -2,7 +2,7 @@
 // no blind copies, HTML or files.
 import system
 import extra/mime
-import ../mail_composer { Mailbox, Problem }
+import ../../mail_composer { Mailbox, Problem }
 import ./received_field { Id, ids_in, mailboxes_in, on_one_line }
 
 pub data Received {
