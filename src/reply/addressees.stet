@@ -2,8 +2,8 @@
 import unicode
 import ../../mail_composer { Audience, Draft, Mailbox, Problem }
 import ../address { Address }
+import ./address_list { without_quotes }
 import ./received { Received }
-import ./received_field { without_quotes }
 
 // What the reply's To and Cc gain.
 pub data Added { to: List<Mailbox>, cc: List<Mailbox> }

@@ -1,8 +1,8 @@
 // Quotes a received message's text at the end of a reply's bodies.
 import codec
 import ../transfer { with_crlf }
+import ./one_line { on_one_line }
 import ./received { Received }
-import ./received_field { on_one_line }
 import ./uuencoded
 
 pub type Quotation { heading: Text, lines: List<Text> }

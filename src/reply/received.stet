@@ -3,7 +3,9 @@
 import system
 import extra/mime
 import ../../mail_composer { Mailbox, Problem }
-import ./received_field { Id, ids_in, mailboxes_in, on_one_line }
+import ./address_list { mailboxes_in }
+import ./ids { Id, ids_in }
+import ./one_line { on_one_line }
 
 pub data Received {
   from: List<Mailbox>,

@@ -1,7 +1,7 @@
 // The headers that a mail program uses to put a reply in its thread.
 import ../../mail_composer { Header, Problem }
+import ./ids { Id }
 import ./received { Received }
-import ./received_field { Id }
 
 const max_references = 20
 
