@@ -174,12 +174,7 @@ pub fn reply(
 
   claim if succeeds and audience == :everyone {
     Received.parse(received) returns original
-      and addressees.leaves_nobody_out(
-        result.to + result.cc,
-        original.to + original.cc,
-        old draft,
-        own_addresses,
-      )
+      and addressees.leaves_nobody_out(result.to + result.cc, original, old draft, own_addresses)
   }
 
   claim if succeeds {

@@ -4,16 +4,24 @@ import ../../mail_composer { Mailbox }
 import ./misreading { is_misread }
 import ./one_line { on_one_line }
 
-// The people in a field such as To, with each group's members in its place. Their addresses aren't
-// checked here, since only those that a reply adds have to be valid.
+// `mailboxes` are the people in a header such as To, with each group's members in its place. Their
+// addresses aren't checked here, since only those that a reply adds have to be valid.
 //
-// If the field can't be read in full, the list ends with a mailbox whose address is the field's
-// whole text. That's never valid, so a reply that needs the field is refused.
-pub fn mailboxes_in(value: [u8]) -> List<Mailbox> {
-  found = mime.parse_mailboxes_lossy(value)
+// If the header can't be read in full, `unreadable` is its whole value, and `mailboxes` is only
+// what the parser made of it.
+pub data AddressList { mailboxes: List<Mailbox>, unreadable: Text? }
+
+pub fn AddressList.parse(value: [u8]) -> AddressList {
+  mailboxes = mime.parse_mailboxes_lossy(value)
     .map(one => Mailbox(without_quotes(one.address), on_one_line(one.name)))
     .filter(mailbox => mailbox != Mailbox(""))
-  if is_misread(value, found) { found + [Mailbox(value.utf8_lossy())] } else { found }
+  unreadable: Text? = if is_misread(value, mailboxes) { value.utf8_lossy() } else { none }
+  AddressList { mailboxes, unreadable }
+}
+
+// A header that can't be read may have an address that the parser missed.
+pub fn AddressList.may_have_address(self) -> Bool {
+  @unreadable is not none or @mailboxes.any(mailbox => not mailbox.address.is_empty())
 }
 
 // Removes the quotes round the part before the @. The composer puts back any that are needed.

@@ -1,6 +1,7 @@
 // Quotes a received message's text at the end of a reply's bodies.
 import codec
 import ../transfer { with_crlf }
+import ./address_list { AddressList }
 import ./one_line { on_one_line }
 import ./received { Received }
 import ./uuencoded
@@ -19,9 +20,17 @@ pub fn Quotation.of(received: Received) -> Quotation? {
 }
 
 fn heading_for(received: Received) -> Text {
-  author = received.from[0]
-  name = if author.name.is_empty() { on_one_line(author.address) } else { author.name }
+  name = author_in(received.from)
   if received.date.is_empty() { "{name} wrote:" } else { "On {received.date}, {name} wrote:" }
+}
+
+// A From that can't be read is shown as it's written, unless the parser found someone in it.
+fn author_in(from: AddressList) -> Text {
+  if from.mailboxes.first() is some(author) {
+    if author.name.is_empty() { on_one_line(author.address) } else { author.name }
+  } else {
+    on_one_line(from.unreadable else panic("a message with an empty From is refused"))
+  }
 }
 
 pub fn Quotation.added_to_text(self, text: Str) -> Text {

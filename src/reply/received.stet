@@ -2,23 +2,23 @@
 // no blind copies, HTML or files.
 import system
 import extra/mime
-import ../../mail_composer { Mailbox, Problem }
-import ./address_list { mailboxes_in }
+import ../../mail_composer { Problem }
+import ./address_list { AddressList }
 import ./ids { Id, ids_in }
 import ./one_line { on_one_line }
 
 pub data Received {
-  from: List<Mailbox>,
-  reply_to: List<Mailbox>,
-  to: List<Mailbox>,
-  cc: List<Mailbox>,
+  from: AddressList,
+  reply_to: AddressList,
+  to: AddressList,
+  cc: AddressList,
   subject: Text,
   date: Text,
   message_ids: List<Id>,
   in_reply_to: List<Id>,
   references: List<Id>,
   text: Text,
-} where not from.is_empty()
+} where from.may_have_address()
 
 // Anything that's cut from a header could be a recipient, so its size has no limit. Nesting keeps
 // the parser's limit, since each level of attached messages costs another pass.
@@ -29,14 +29,14 @@ pub fn Received.parse(bytes: [u8]) -> Received fails Problem {
   (message, _) = mime.parse(bytes, limits)
   refuse_hidden_headers(message.headers)
 
-  from = mailboxes(message, "From")
-  if from.all(mailbox => mailbox.address.is_empty()) { fail :no_from_address }
+  from = addresses(message, "From")
+  if not from.may_have_address() { fail :no_from_address }
 
   Received {
     from,
-    reply_to: mailboxes(message, "Reply-To"),
-    to: mailboxes(message, "To"),
-    cc: mailboxes(message, "Cc"),
+    reply_to: addresses(message, "Reply-To"),
+    to: addresses(message, "To"),
+    cc: addresses(message, "Cc"),
     subject: header_text(message, "Subject"),
     date: header_text(message, "Date"),
     message_ids: ids(message, "Message-ID"),
@@ -77,8 +77,8 @@ fn has_colon_after_lone_cr(lines: [u8]) -> Bool {
   false
 }
 
-fn mailboxes(message: mime.Part, name: Str) -> List<Mailbox> {
-  mailboxes_in(message.headers.get(name) else [])
+fn addresses(message: mime.Part, name: Str) -> AddressList {
+  AddressList.parse(message.headers.get(name) else [])
 }
 
 fn ids(message: mime.Part, name: Str) -> List<Id> {

@@ -1,5 +1,5 @@
 // A lenient parser reads a malformed header of addresses without complaint, and may lose someone.
-import mail_composer { Mailbox, reply }
+import mail_composer { Draft, Mailbox, reply }
 import ./samples { answer, from_ann, from_zoe }
 
 // The addresses that a reply to all takes from this Cc, or none if it's refused.
@@ -99,4 +99,14 @@ test "a From that can't be read is shown as it's written, if a Reply-To takes it
   draft = reply(received.replace("\n", each("\n", "\r\n")), answer(), [], :everyone)
   expect draft.to == [Mailbox("desk@example.org")] and draft.cc.is_empty()
   expect draft.text == "Voici.\n\nAnn <ann@example.org wrote:\n> Hi\n"
+}
+
+test "a header that can't be read is passed over if its very text is mine, or is in my draft" {
+  value = "Bo <bo@example.org"
+  received = from_ann(["Reply-To: {value}", "Cc: {value}"])
+  mine = reply(received, answer(), [value], :everyone)
+  expect mine.to == [Mailbox("ann@example.org")] and mine.cc.is_empty()
+
+  present = reply(received, Draft { ..answer(), cc: [Mailbox(value)] }, [], :everyone)
+  expect present.to.is_empty() and present.cc == [Mailbox(value)]
 }
