@@ -29,7 +29,7 @@ pub fn Entity.of_file(media_type: MediaType, bytes: [u8], labels: [Field]) -> En
   claim result.is_finished()
 
   if media_type.essence == "message/rfc822" and transfer.unencoded_message(bytes) is some(content) {
-    return Entity.leaf(media_type.words, content, labels)
+    return Entity.leaf(media_type.words_for(bytes), content, labels)
   }
 
   // RFC 2046 forbids base64 for a type that holds other parts, and some readers wouldn't decode it.

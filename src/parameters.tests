@@ -1,7 +1,7 @@
 import extra/mime
 import ./field { Field }
 
-fn rewritten(given: Str) -> Text? { (try MediaType.parse(given)).words.join(" ") }
+fn rewritten(given: Str) -> Text? { (try MediaType.parse(given)).words_for([]).join(" ") }
 
 test rewritten {
   "application/pdf"                              => "application/pdf"
@@ -60,4 +60,12 @@ test "a subtype or a bare value can have any of RFC 2045's token characters, and
   is_allowed = token[1].is_letter() or token[1].is_digit() or "!#$%&'*+-.^_`\{|}~".has(token[1])
   expect (rewritten("x/{token}") is not none) == is_allowed
   expect (rewritten("x/y; z={token}") is not none) == is_allowed
+}
+
+test "a piece that another follows has to fit on a line with its semicolon" {
+  start = each("a/", "a/b; c=")
+  fits = "{start}{"x".repeat(994)}"
+  expect rewritten("{fits}; d=e") == "{fits}; d=e"
+  expect rewritten("{fits}x;") == "{fits}x"
+  expect rewritten("{fits}x; d=e") is none
 }
