@@ -2,6 +2,7 @@
 import time
 import ../mail_composer { Header, Mailbox, Problem }
 import ./address { Address }
+import ./controls { refuse_controls }
 import ./date { date_words }
 import ./field { Field, Word, is_field_name }
 import ./own_value
@@ -58,12 +59,6 @@ pub fn message_id(token: Str, sender: Address) -> Word { "<{token}@{sender.domai
 
 pub fn address_of(mailbox: Mailbox) -> Address fails Problem {
   Address.parse(mailbox.address) else fail :invalid_address(mailbox.address)
-}
-
-// Encoding would keep a line break out of this message's header. But a program that decodes the
-// value, as it does to reply or to save a file, may write it somewhere that isn't safe.
-pub fn refuse_controls(value: Str) fails Problem {
-  if value.split('\t').any(piece => piece.has_controls()) { fail :control_character(value) }
 }
 
 fn mailbox_field(name: Word, mailboxes: [Mailbox]) -> Field fails Problem {

@@ -9,9 +9,9 @@
 //         each picture
 //     each attachment
 import ../mail_composer { Attachment, Picture, Problem }
+import ./controls { refuse_controls, refuse_overrides }
 import ./entity { Entity, contents_of }
 import ./field { Field, Word }
-import ./headers { refuse_controls }
 import ./parameters { Disposition, MediaType, disposition_words }
 import ./promises { attachment_content, body_if_any, is_plain_file, picture_content }
 import ./visible { Visible }
@@ -130,13 +130,7 @@ fn disposition_field(disposition: Disposition, file_name: Str) -> Field fails Pr
   }
 
   refuse_controls(file_name)
-
-  // A direction override can show a name that ends in fdp.exe as if it ended in exe.pdf. Other
-  // direction marks occur in ordinary Hebrew and Arabic names.
-  if file_name.contains("\u{202d}") or file_name.contains("\u{202e}") {
-    fail :control_character(file_name)
-  }
-
+  refuse_overrides(file_name)
   words = disposition_words(disposition, file_name)
 
   // The disposition is the first word. Without this step, the proof takes a long search.
