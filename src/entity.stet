@@ -2,7 +2,6 @@
 import ./boundary { choose_boundary, places }
 import ./field { Field, Word, spaced }
 import ./grammar { Content, Part }
-import ./parameters { MediaType }
 import ./transfer { Encoded }
 import ./wire { fits_on_line, is_lines }
 
@@ -15,50 +14,15 @@ pub type Entity { fields: List<Field>, body: Text, pub readonly tree: ProofOnly<
 // True if the entity can end a message, since its last line has a line break.
 pub spec fn Entity.is_finished(self) -> Bool { is_lines(@body) }
 
-pub fn Entity.of_text(media_type: Word, text: Str, ends_message: Bool) -> Entity {
+pub fn Entity.of_body(media_type: Word, text: Str, ends_message: Bool) -> Entity {
   claim result.tree.contents() == [grammar.body_content(media_type, text)]
   claim if ends_message { result.is_finished() }
 
-  Entity.leaf(["{media_type};", "charset=utf-8"], transfer.encode_text(text, ends_message), [])
+  Entity.leaf(["{media_type};", "charset=utf-8"], transfer.encode_body(text, ends_message), [])
 }
 
-// `labels` are the fields that name the file.
-pub fn Entity.of_file(media_type: MediaType, bytes: [u8], labels: [Field]) -> Entity {
-  proved require not labels.is_empty()
-  claim result.tree.contents() == [Content { role: grammar.file_role(labels), bytes: some(bytes) }]
-  claim result.is_finished()
-
-  if media_type.essence == "message/rfc822" and transfer.unencoded_message(bytes) is some(content) {
-    return Entity.leaf(media_type.words_for(bytes), content, labels)
-  }
-
-  // RFC 2046 forbids base64 for a type that holds other parts, and some readers wouldn't decode it.
-  // So such a file is sent as plain bytes.
-  content_type: List<Word> = if media_type.has_parts() {
-    ["application/octet-stream"]
-  } else {
-    media_type.words_for(bytes)
-  }
-
-  Entity.leaf(content_type, transfer.encode_file(bytes), labels)
-}
-
-pub fn Entity.of_text_file(
-  media_type: MediaType,
-  text: Str,
-  labels: [Field],
-  ends_message: Bool,
-) -> Entity {
-  proved require not labels.is_empty()
-  claim result.tree.contents()
-    == [Content { role: grammar.file_role(labels), bytes: some(text.bytes) }]
-  claim if ends_message { result.is_finished() }
-  claim if wire.needs_no_encoding(text, ends_message) { result.tree.body == text.bytes }
-
-  Entity.leaf(media_type.words_for(text), transfer.encode_exact_text(text, ends_message), labels)
-}
-
-fn Entity.leaf(content_type: [Word], take content: Encoded, labels: [Field]) -> Entity {
+// An entity with no parts of its own. `labels` are the fields that name it, if it's a file.
+pub fn Entity.leaf(content_type: [Word], take content: Encoded, labels: [Field]) -> Entity {
   proved require is_lines(content.text + "\r\n")
   claim result.tree.parts.is_empty() and result.body == (old content).text
   claim result.fields.size == 2 + labels.size and result.fields[2..] == labels

@@ -18,13 +18,13 @@ pub table Encoding | label: Str {
 pub data Encoded { encoding: Encoding, text: Text }
 
 // Encodes a body, whose line breaks all become CR LF.
-pub fn encode_text(given: Str, ends_message: Bool) -> Encoded {
+pub fn encode_body(given: Str, ends_message: Bool) -> Encoded {
   claim decoded(result.encoding.label, result.text) == some(decoding.with_mime_line_breaks(given))
   claim result.text.size <= size_in_base64(decoding.with_mime_line_breaks(given))
   claim is_lines(result.text + "\r\n")
   claim if ends_message { is_lines(result.text) }
 
-  encode_exact_text(with_crlf(given), ends_message)
+  encode_text(with_crlf(given), ends_message)
 }
 
 // Leaves text as it is if that's safe, and otherwise uses the shorter of the two encodings. It
@@ -32,7 +32,7 @@ pub fn encode_text(given: Str, ends_message: Bool) -> Encoded {
 //
 // A message has to end with a line break. So if this text `ends_message` and lacks one, it's
 // encoded, which adds a line break that the reader doesn't see.
-pub fn encode_exact_text(text: Str, ends_message: Bool) -> Encoded {
+pub fn encode_text(text: Str, ends_message: Bool) -> Encoded {
   claim decoded(result.encoding.label, result.text) == some(text.bytes)
   claim result.text.size <= size_in_base64(text)
   claim (result.encoding == :seven_bit) == wire.needs_no_encoding(text, ends_message)
@@ -53,8 +53,7 @@ pub fn encode_exact_text(text: Str, ends_message: Bool) -> Encoded {
   }
 }
 
-// Encodes a file that isn't sent as text.
-pub fn encode_file(bytes: [u8]) -> Encoded {
+pub fn encode_base64(bytes: [u8]) -> Encoded {
   claim result.encoding == :base64 and decodes_to(result.text, bytes)
   claim result.text.size == size_in_base64(bytes)
   claim is_lines(result.text)

@@ -1,7 +1,7 @@
 import extra/mime
 
 fn sent(text: Str, ends_message: Bool) -> (Encoding, Text) {
-  encoded = encode_text(text, ends_message)
+  encoded = encode_body(text, ends_message)
   (encoded.encoding, encoded.text)
 }
 
@@ -56,7 +56,7 @@ test "text is sent in safe lines, and reads back" (
   ends_message: Bool,
 ) {
   text = pieces.map(piece => piece.text).join("") + end
-  encoded = encode_text(text, ends_message)
+  encoded = encode_body(text, ends_message)
   for line in encoded.text.split_text("\r\n") {
     expect line.size <= 76 and line == line.trim_end()
     expect line.bytes.all(b => b == '\t' or 32 <= b < 127)
