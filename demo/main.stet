@@ -18,13 +18,7 @@ fn main() {
     text: "Thank you, Zoë. You paid 6.50 for the items in the attached file.\n",
     html: `<img src="cid:logo" alt=""><p>Thank you, Zoë. You paid <b>6.50</b>.</p>`,
     pictures: [Picture { id: "logo", media_type: "image/png", bytes: logo }],
-    attachments: [
-      Attachment {
-        file_name: "reçu.csv",
-        media_type: "text/csv; charset=utf-8",
-        bytes: items.bytes,
-      },
-    ],
+    attachments: [Attachment { file_name: "reçu.csv", media_type: "text/csv", bytes: items.bytes }],
   }
 
   message = mail_composer.compose(draft, Clock.now(), Random.bytes(mail_composer.random_size))

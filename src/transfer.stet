@@ -54,16 +54,11 @@ pub fn encode_text(text: Str, ends_message: Bool) -> Encoded {
 }
 
 pub fn encode_base64(bytes: [u8]) -> Encoded {
-  claim result.encoding == :base64 and decodes_to(result.text, bytes)
+  claim result.encoding == :base64 and decoded("base64", result.text) == some(bytes)
   claim result.text.size == size_in_base64(bytes)
   claim is_lines(result.text)
 
   Encoded { encoding: :base64, text: base64_lines(bytes) }
-}
-
-// True if a strict decoder that skips line breaks reads exactly `bytes` from the text.
-pub spec fn decodes_to(text: [u8], bytes: [u8]) -> Bool {
-  codec.base64_decoded_strict(codec.without_line_breaks(text), codec.base64_standard) == some(bytes)
 }
 
 // Returns an attached message as it is. Returns none if a mail server couldn't carry it that way,
@@ -189,7 +184,7 @@ fn base64_lines_size(size: Size) -> Int {
 
 // This does what codec.base64_wrapped does, but that function claims nothing about its result.
 fn base64_lines(bytes: [u8]) -> Text {
-  claim decodes_to(result, bytes)
+  claim decoded("base64", result) == some(bytes)
   claim result.size == size_in_base64(bytes)
   claim is_lines(result)
 

@@ -23,23 +23,23 @@ const q_literals = ascii_set_where(c => c.is_letter() or c.is_digit() or "!*+-/"
 pub fn unstructured(text: Str) -> List<Word> {
   claim if not text.is_empty() { decoding.shows(spaced(result), text) }
 
-  plain_words(text, max_word_size) else encoded_words(text)
+  plain_words(text) else encoded_words(text)
 }
 
 // The words for a person's name. It's quoted or encoded if it has punctuation, such as a comma or
 // an angle bracket, that a reader could take for another address.
 pub fn phrase(name: Str) -> List<Word> {
-  words = plain_words(name, max_word_size) else return encoded_words(name)
+  words = plain_words(name) else return encoded_words(name)
   if words.all(word => word.bytes.all(b => atom_chars.has(b))) { return words }
 
-  plain_words(quoted(name), max_word_size) else encoded_words(name)
+  plain_words(quoted(name)) else encoded_words(name)
 }
 
 fn quoted(text: Str) -> Text { "\"{text.replace(`\`, `\\`).replace(`"`, `\"`)}\"" }
 
 // Splits text at its spaces. Returns none if it has to be encoded: if it isn't printable ASCII, has
-// a word over `max_size`, has spaces that a reader may trim, or looks as if it's encoded already.
-fn plain_words(text: Str, max_size: Int) -> List<Word>? {
+// a word that's too long, has spaces that a reader may trim, or looks as if it's encoded already.
+fn plain_words(text: Str) -> List<Word>? {
   claim if result is some(words) and not text.is_empty() {
     spaced(words) == " " + text and decoding.is_plain(text)
   }
@@ -49,7 +49,7 @@ fn plain_words(text: Str, max_size: Int) -> List<Word>? {
 
   var words = List<Word>()
   for piece in text.split(' ') {
-    if piece.size > max_size { return none }
+    if piece.size > max_word_size { return none }
     words.push(try Word.of(piece))
   }
 

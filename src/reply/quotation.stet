@@ -36,7 +36,9 @@ fn author_in(from: AddressList) -> Text {
 pub fn Quotation.added_to_text(self, text: Str) -> Text {
   claim result.starts_with(text)
 
-  // After a lone CR, this LF just makes that line break a CR LF. The next would be lost that way.
+  // The text's last line is ended, and then an empty line comes before the heading. A text that
+  // ends in a lone CR gets an LF too, or that CR and the empty line's LF would be read as one line
+  // break.
   var out = if text.ends_with("\n") { copy text } else { "{text}\n" }
   out.add("\n{@heading}\n")
   for line in @lines {

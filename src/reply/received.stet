@@ -14,7 +14,7 @@ pub data Received {
   cc: AddressList,
   subject: Text,
   date: Text,
-  message_ids: List<Id>,
+  message_id: Id?,
   in_reply_to: List<Id>,
   references: List<Id>,
   text: Text,
@@ -39,7 +39,7 @@ pub fn Received.parse(bytes: [u8]) -> Received fails Problem {
     cc: addresses(message, "Cc"),
     subject: header_text(message, "Subject"),
     date: header_text(message, "Date"),
-    message_ids: ids(message, "Message-ID"),
+    message_id: ids(message, "Message-ID").first(),
     in_reply_to: ids(message, "In-Reply-To"),
     references: ids(message, "References"),
     text: first_text(message) else "",

@@ -19,7 +19,7 @@ pub fn headers_after(own: [Header], received: Received) -> List<Header> fails Pr
 
   uses_in_reply_to = received.references.is_empty() and received.in_reply_to.size == 1
   ancestors = if uses_in_reply_to { received.in_reply_to } else { received.references }
-  parent = received.message_ids.first_items(1)
+  parent: List<Id> = if received.message_id is some(id) { [id] } else { [] }
   header_of("In-Reply-To", parent) + header_of("References", shortened(ancestors + parent))
 }
 
