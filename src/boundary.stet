@@ -15,14 +15,14 @@ pub fn choose_boundary(stem: Str, parts: [Text]) -> Text {
   claim terminates
 
   var boundary = copy stem
-  proof matches_are_bounded(parts, boundary)
   while parts.any(part => part.contains(boundary)) {
-    invariant boundary.size >= stem.size
     invariant matches(parts, boundary) * 10.power(boundary.size - stem.size) <= places(parts)
-    invariant if places(parts) < 10.power(15) { boundary.size <= stem.size + 15 }
     decreases parts.sum(part => part.size) + 1 - boundary.size
 
+    // The loop only goes on while there's at least one match.
     proof matches_are_bounded(parts, boundary)
+
+    // So after n digits, the parts must have at least 10^n places, which is what limits n.
     prove 10.power(boundary.size - stem.size) <= places(parts)
     boundary.push(rarest_digit_after(boundary, parts))
   }

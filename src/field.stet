@@ -79,7 +79,6 @@ pub fn Field.new(name: Word, words: [Word]) -> Field {
     // Some readers put a space before a value that starts on the line after its name.
     width = if at == 0 and not word.starts_with("=?") { max_line_size } else { fold_width }
     if column + 1 + word.size > width {
-      proof wire.close_line(text, column, "")
       proof wire.unfolds(text, "")
       text.add("\r\n")
       column = 0
@@ -90,7 +89,6 @@ pub fn Field.new(name: Word, words: [Word]) -> Field {
     column += 1 + word.size
   }
 
-  proof wire.unfolds(text, "")
   Field { text: text + "\r\n" }
 }
 

@@ -138,8 +138,10 @@ fn add_printable_line(edit out: Text, line: [u8]) {
   var column = 0
   for at, b in line {
     invariant 0 <= column < line_width and wire.has_open_line(out, column)
-    invariant if unquoted(old out) is some(done) { unquoted(out) == some(done + line[..at]) }
     invariant has_no_trailing_blanks(out) and (at < line.size or not ends_in_blank(out))
+
+    // What's been added decodes to the line so far, wherever the soft line breaks fell.
+    invariant if unquoted(old out) is some(done) { unquoted(out) == some(done + line[..at]) }
 
     is_literal = if is_blank(b) { at < line.size - 1 } else { is_visible(b) and b != '=' }
     size = if is_literal { 1 } else { 3 }
