@@ -1,11 +1,11 @@
 import extra/mime
 
-fn sent(text: Str, ends_message: Bool) -> (Encoding, Text) {
+fn encoded_body(text: Str, ends_message: Bool) -> (Encoding, Text) {
   encoded = encode_body(text, ends_message)
   (encoded.encoding, encoded.text)
 }
 
-test sent {
+test encoded_body {
   "", true                           => (:seven_bit, "")
   "a = b\n\tc\r\nd\re", false        => (:seven_bit, "a = b\r\n\tc\r\nd\r\ne")
   "Thank you\n", true                => (:seven_bit, "Thank you\r\n")
@@ -18,9 +18,9 @@ test sent {
 
 test "a line is broken once it passes 76 characters, and never inside an escape" {
   x = "x".repeat(73)
-  expect sent("{x}abc\n", false) == (:seven_bit, "{x}abc\r\n")
-  expect sent("{x}abcd\n", false) == (:quoted_printable, "{x}ab=\r\ncd\r\n")
-  expect sent("{x}é\n", false) == (:quoted_printable, "{x}=\r\n=C3=A9\r\n")
+  expect encoded_body("{x}abc\n", false) == (:seven_bit, "{x}abc\r\n")
+  expect encoded_body("{x}abcd\n", false) == (:quoted_printable, "{x}ab=\r\ncd\r\n")
+  expect encoded_body("{x}é\n", false) == (:quoted_printable, "{x}=\r\n=C3=A9\r\n")
 }
 
 test "the size of base64 is known without encoding it" {

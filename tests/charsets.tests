@@ -1,42 +1,32 @@
 // A reader takes a text file for ASCII unless its part names a charset.
-import mail_composer { Attachment, Draft, Picture }
 import extra/mime
-import ./helpers { blank, composed, parsed }
+import ./helpers { FilePlace, file_header, with_file }
 
-fn attached(bytes: [u8], media_type: Str) -> Text {
-  attachments: List<Attachment> = [Attachment { file_name: "a", bytes, media_type }]
-  message = composed(Draft { ..blank(), text: "Hi\n", attachments })
-  expect parsed(message).parts[1].decoded_body_strict() == bytes
-  message.text
+// True if a file of type `given` is sent with just that `label`, on one line.
+fn is_labeled(bytes: [u8], given: Str, label: Str) -> Bool {
+  file_header(with_file(bytes, given)).raw.starts_with("Content-Type: {label}\r\n")
 }
 
-fn is_labeled(text: Str, label: Str) -> Bool { text.contains("\r\nContent-Type: {label}\r\n") }
-
 test "a UTF-8 text file with no charset is labeled utf-8" {
-  expect is_labeled(attached("Zoë,3 €", "text/csv"), "text/csv; charset=utf-8")
-  expect is_labeled(
-    attached("Zoë,3 €", "Text/CSV; header=absent"),
-    "text/csv; header=absent; charset=utf-8",
-  )
+  expect is_labeled("Zoë,3 €", "text/csv", "text/csv; charset=utf-8")
+  expect is_labeled("Zoë,3 €", "Text/CSV; header=absent", "text/csv; header=absent; charset=utf-8")
 }
 
 test "a charset inside another parameter's value isn't the file's" {
   given = `text/plain; note="charset=x"`
-  expect is_labeled(attached("Zoë", given), "{given}; charset=utf-8")
+  expect is_labeled("Zoë", given, "{given}; charset=utf-8")
 }
 
 test "a file that has a charset, isn't text, is ASCII or isn't UTF-8 keeps its label" {
   given = each("text/csv; CHARSET=windows-1252", "application/json")
-  expect is_labeled(attached("Zoë,3 €", given), given)
-  expect is_labeled(attached("Zoe,3", "text/csv"), "text/csv")
-  expect is_labeled(attached([0x5a, 0x6f, 0xeb], "text/csv"), "text/csv")
+  expect is_labeled("Zoë,3 €", given, given)
+  expect is_labeled("Zoe,3", "text/csv", "text/csv")
+  expect is_labeled([0x5a, 0x6f, 0xeb], "text/csv", "text/csv")
 }
 
 // The media type and the encoding that a file with an accent is sent with.
 fn label_and_encoding(media_type: Str) -> (Text?, Text?) {
-  bytes = "Zoë Martin,4.50\r\n".bytes
-  attachments: List<Attachment> = [Attachment { file_name: "a", bytes, media_type }]
-  headers = parsed(composed(Draft { ..blank(), attachments })).headers
+  headers = file_header(with_file("Zoë Martin,4.50\r\n", media_type, text: ""))
   (headers.get_text("Content-Type"), headers.get_text("Content-Transfer-Encoding"))
 }
 
@@ -84,25 +74,6 @@ table Piece | bytes: [u8]        | is_utf8: Bool {
 
 type Parameters = List<Parameter> where it.size <= 2
 type Pieces = List<Piece> where it.size <= 3
-type Place = attachment | picture_in_html | picture_alone
-
-// The header of the part that holds the file.
-fn sent(place: Place, bytes: [u8], media_type: Str) -> mime.Headers {
-  var draft = blank()
-  if place == :attachment {
-    draft.attachments.push(Attachment { file_name: "a", bytes, media_type })
-  } else {
-    draft.pictures.push(Picture { id: "a", bytes, media_type })
-  }
-
-  if place == :picture_in_html { draft.html = "a" }
-
-  message = composed(draft)
-  root = parsed(message)
-  file = root.parts.last() else root
-  expect file.decoded_body_strict() == bytes
-  file.headers
-}
 
 test "any file has the label that it was given, and utf-8 just if its accents need that" (
   parameters: Parameters,
@@ -114,7 +85,10 @@ test "any file has the label that it was given, and utf-8 just if its accents ne
   needs_charset =
     essence.is_text and has_accents and not parameters.any(parameter => parameter.is_charset)
 
-  headers = sent(each(Place.all), pieces.flat_map(piece => copy piece.bytes), given)
+  bytes = pieces.flat_map(piece => copy piece.bytes)
+  place = each(FilePlace.all)
+  file_name = if place == :attachment { "a" } else { "" }
+  headers = file_header(with_file(bytes, given, file_name, text: "", place: place))
   label = given.replace(essence.text, essence.text.trim().lower_ascii())
   expect headers.get_text("Content-Type")
     == if needs_charset { "{label}; charset=utf-8" } else { label }
@@ -124,7 +98,7 @@ test "a text file gets its charset even if its type ends in the longest word tha
   size = each(981..=997)
   given = each("text/{"x".repeat(size - 5)}", "text/csv; a={"x".repeat(size - 2)}")
   as_given = mime.Headers.parse("Content-Type: {given}\r\n")
-  headers = sent(:attachment, "Zoë", given)
+  headers = file_header(with_file("Zoë", given, text: ""))
   expect headers.content_type() == as_given.content_type()
   expect headers.params("Content-Type") == as_given.params("Content-Type") + [("charset", "utf-8")]
 }

@@ -1,40 +1,25 @@
 // Applications pass on file names that their own users chose.
-import mail_composer { Attachment, Draft, Picture }
+import mail_composer { Draft }
 import extra/mime
-import ./helpers { blank, composed, leaves, parsed }
+import ./helpers { FilePlace, blank, composed, file_header, parsed, with_file }
 
-type Place = attachment | picture_in_html | picture_alone
-
-// The header of a message's one file, which follows its bodies.
-fn header_of(place: Place, file_name: Str, media_type: Str) -> mime.Headers {
-  var draft = Draft { ..blank(), text: "Hi\n" }
-  if place == :attachment {
-    draft.attachments.push(Attachment { file_name, bytes: [1], media_type })
-  } else {
-    draft.pictures.push(Picture { id: "a", media_type, bytes: [1], file_name })
-  }
-
-  if place == :picture_in_html { draft.html = "a" }
-
-  message = composed(draft)
-  parts = leaves(parsed(message))
-  expect parts.size == if place == :picture_in_html { 3 } else { 2 }
-  parts[parts.size - 1].headers
+fn header_of(place: FilePlace, file_name: Str, media_type: Str) -> mime.Headers {
+  file_header(with_file([1], media_type, file_name, place: place))
 }
 
 // The name that a reader gets, before it makes that safe to save.
-fn read_back(place: Place, file_name: Str) -> Text? {
+fn read_back(place: FilePlace, file_name: Str) -> Text? {
   header_of(place, file_name, "image/png").param_strict("Content-Disposition", "filename")
 }
 
 test "a name with a direction override is refused" {
   name = "bill{each("\u{202e}", "\u{202d}")}fdp.exe"
-  expect read_back(each(Place.all), name) fails :control_character(name)
+  expect read_back(each(FilePlace.all), name) fails :control_character(name)
 }
 
 test "a name with a slash, dots or a direction mark reads back as it's given" {
   name = each("Invoice 2027/001.pdf", "../../.bashrc", "\u{200f}scan.pdf")
-  expect read_back(each(Place.all), name) == name
+  expect read_back(each(FilePlace.all), name) == name
 }
 
 test "a subject or a person's name may have a direction override" {
@@ -67,7 +52,7 @@ test "any name reads back as it's given, or is refused for an override or a cont
   pieces: Name,
 ) {
   name = pieces.map(piece => piece.text).join("")
-  place = each(Place.all)
+  place = each(FilePlace.all)
   if pieces.any(piece => piece.is_refused) {
     expect read_back(place, name) fails :control_character(name)
   } else {
@@ -83,12 +68,12 @@ test "a media type with an encoded name is refused" {
     "filename*=utf-8''re%C3%A7u.pdf",
   )
   given = "application/octet-stream; {parameters}"
-  expect header_of(each(Place.all), each("", "a.pdf"), given) fails :invalid_media_type(given)
+  expect header_of(each(FilePlace.all), each("", "a.pdf"), given) fails :invalid_media_type(given)
 }
 
 test "a media type keeps a plain name, and any other parameter that's encoded" {
   given = "application/octet-stream; {each(`name="bill.pdf"`, "title*=utf-8''re%C3%A7u")}"
-  expect header_of(each(Place.all), each("", "a.pdf"), given).get("Content-Type") == given.bytes
+  expect header_of(each(FilePlace.all), each("", "a.pdf"), given).get("Content-Type") == given.bytes
 }
 
 table Key    | text: Str  | is_name: Bool {
@@ -114,7 +99,10 @@ table Form      | text: Str                            | is_encoded: Bool {
 
 type Parameters = List<(Key, Form)> where it.size <= 3
 
-test "no media type gives a file a name with an override" (parameters: Parameters, place: Place) {
+test "no media type gives a file a name with an override" (
+  parameters: Parameters,
+  place: FilePlace,
+) {
   written = parameters.map(((key, form)) => form.text.replace("KEY", key.text))
   given = "{each("application/pdf", "text/plain", "message/rfc822")}; {written.join("; ")}"
   has_encoded_name = parameters.any(((key, form)) => key.is_name and form.is_encoded)

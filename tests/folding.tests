@@ -1,11 +1,7 @@
 // Some readers give a value back with a space before it if it starts on the line after its name.
 import mail_composer { Attachment, Draft, Header, Mailbox, Picture }
 import extra/mime
-import ./helpers { blank, composed, parsed, token }
-
-fn with_header(name: Str, value: Str) -> Text {
-  composed(Draft { ..blank(), text: "Hi\n", headers: [Header { name, value }] }).text
-}
+import ./helpers { blank, composed, parsed, token, with_header }
 
 // True if the text has these lines, one after another, and the next line isn't part of their field.
 fn has_field(text: Str, lines: [Str]) -> Bool {
@@ -29,19 +25,19 @@ test "a long id and a long media type start on the lines with their names" {
 
 test "the word after a long first word is on the next line" {
   first = "<{"a".repeat(70)}@x.test>"
-  text = with_header("References", "{first} <b@x.test>")
+  text = composed(with_header("References", "{first} <b@x.test>")).text
   expect has_field(text, ["References: {first}", " <b@x.test>"])
 }
 
 test "a first word goes on the next line if the name's would pass 998 bytes" {
   fits = "x".repeat(992)
-  expect has_field(with_header("X-Id", fits), ["X-Id: {fits}"])
-  expect has_field(with_header("X-Id", "{fits}x"), ["X-Id:", " {fits}x"])
+  expect has_field(composed(with_header("X-Id", fits)).text, ["X-Id: {fits}"])
+  expect has_field(composed(with_header("X-Id", "{fits}x")).text, ["X-Id:", " {fits}x"])
 }
 
 test "an encoded first word goes on the next line if the name's would pass 76 characters" {
   name = "X-{"n".repeat(40)}"
-  text = with_header(name, "é".repeat(30))
+  text = composed(with_header(name, "é".repeat(30))).text
   expect text.lines().has("{name}:") and text.lines().all(line => line.size <= 76)
 }
 
@@ -97,7 +93,7 @@ type Words = List<(Start, Length)> where it.size <= 4
 test "any header of my own is folded just where it has to be" (name_size: Length, words: Words) {
   name = "X{"n".repeat(name_size + each(0, 910))}"
   value = words.map(((start, size)) => start.text + "x".repeat(size)).join(" ")
-  root = parsed(composed(Draft { ..blank(), headers: [Header { name, value }] }))
+  root = parsed(composed(with_header(name, value)))
   expect root.headers.get(name) == value.bytes
   expect_right_folds(root)
 }

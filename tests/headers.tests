@@ -1,6 +1,6 @@
-import mail_composer { Draft, Header, Mailbox, Message, Picture, Problem, compose }
+import mail_composer { Draft, Header, Mailbox, Picture, Problem, compose }
 import extra/mime
-import ./helpers { blank, composed, field_names, now, parsed, random, token }
+import ./helpers { blank, composed, field_names, now, parsed, random, token, with_header }
 
 test "a plain message" {
   draft = Draft {
@@ -36,8 +36,8 @@ test "a plain message" {
 }
 
 test "blind copies leave no trace in the message" {
-  copied = composed(Draft { ..blank(), bcc: [Mailbox(each("bo@x.test", "ann@x.test"), "Bo")] })
-  expect copied.text == composed(blank()).text
+  message = composed(Draft { ..blank(), bcc: [Mailbox(each("bo@x.test", "ann@x.test"), "Bo")] })
+  expect message.text == composed(blank()).text
 }
 
 test "a blind copy that's also shown stays where it's shown, and is delivered to once" {
@@ -127,10 +127,6 @@ test "a line break in a subject or a name is refused" {
   expect composed(with_mailbox(role, Mailbox("a@x.test", value))) fails :control_character(_)
 }
 
-fn with_header(name: Str, value: Str) -> Message {
-  composed(Draft { ..blank(), headers: [Header { name, value }] })
-}
-
 test "all of an application's own headers are written, in order, even if a name repeats" {
   headers: List<Header> = [
     Header { name: "X-Tag", value: "b" },
@@ -144,26 +140,28 @@ test "all of an application's own headers are written, in order, even if a name 
 
 test "an application's own header is encoded only if it isn't ASCII" {
   link = "<https://example.com/stop?{"x".repeat(200)}=?>"
-  expect with_header("List-Unsubscribe", link).text.contains("\r\nList-Unsubscribe: {link}\r\n")
-  expect with_header("References", " <a@b> \t<c@d>").text
+  expect composed(with_header("List-Unsubscribe", link)).text
+    .contains("\r\nList-Unsubscribe: {link}\r\n")
+  expect composed(with_header("References", " <a@b> \t<c@d>")).text
     .contains("\r\nReferences: <a@b> <c@d>\r\n")
-  expect parsed(with_header("X-Shop", "Le Café")).headers.get_text("X-Shop") == "Le Café"
+  expect parsed(composed(with_header("X-Shop", "Le Café"))).headers.get_text("X-Shop") == "Le Café"
 }
 
 test "an application's own header may hold words that it encoded itself" {
-  expect with_header("X-Shop", "Le  =?utf-8?q?Caf=C3=A9?=").text
+  expect composed(with_header("X-Shop", "Le  =?utf-8?q?Caf=C3=A9?=")).text
     .contains("\r\nX-Shop: Le =?utf-8?q?Caf=C3=A9?=\r\n")
 }
 
 test "an accented name in an application's own header leaves its address readable" {
-  sender = parsed(with_header("Sender", "Zoë Martin <zoe@example.org>")).headers.get("Sender")
+  sender =
+    parsed(composed(with_header("Sender", "Zoë Martin <zoe@example.org>"))).headers.get("Sender")
   expect mime.parse_mailboxes_strict(sender else panic("no Sender"))
     == [mime.Mailbox { name: "Zoë Martin", address: "zoe@example.org" }]
 }
 
 test "an accent in an unsubscribe link is refused, since encoding would hide the link" {
   links = "<https://example.com/stop?name=Zoë>, <mailto:stop@example.com>"
-  expect with_header("List-Unsubscribe", links) fails :invalid_header("List-Unsubscribe")
+  expect composed(with_header("List-Unsubscribe", links)) fails :invalid_header("List-Unsubscribe")
 }
 
 test "an application's own header can't be one that the composer writes, or a Bcc" {
@@ -171,22 +169,22 @@ test "an application's own header can't be one that the composer writes, or a Bc
   pictures: List<Picture> = [Picture { id: "a", media_type: "image/png", bytes: [] }]
   full = composed(Draft { ..blank(), reply_to: mailboxes, cc: mailboxes, subject: "Hi", pictures })
   for name in "{field_names(parsed(full))} Bcc BCC Resent-Bcc".words() {
-    expect with_header(name, "eve@x.test") fails :invalid_header(_)
+    expect composed(with_header(name, "eve@x.test")) fails :invalid_header(_)
   }
 }
 
 test "an application's own header can have any other name that RFC 5322 allows" {
   every_character = List.filled_by(94, n => "{Char(u8(33 + n))}").join("").replace(":", "")
   name = each("Sender", "Resent-To", "Content-Language", every_character)
-  expect parsed(with_header(name, "a")).headers.get_text(name) == "a"
+  expect parsed(composed(with_header(name, "a"))).headers.get_text(name) == "a"
 }
 
 test "an application's own header can't start another, or overflow a line" {
   name = each("", " X", "Bcc ", "Bcc:X", "X\r\nBcc", "É", "X".repeat(998))
-  expect with_header(name, "a") fails :invalid_header(_)
-  expect with_header("X", "a\r\nBcc: eve@x.test") fails :control_character(_)
-  expect with_header("X", "a".repeat(998)) fails :invalid_header("X")
-  expect with_header("X".repeat(997), "a".repeat(997)) succeeds
+  expect composed(with_header(name, "a")) fails :invalid_header(_)
+  expect composed(with_header("X", "a\r\nBcc: eve@x.test")) fails :control_character(_)
+  expect composed(with_header("X", "a".repeat(998))) fails :invalid_header("X")
+  expect composed(with_header("X".repeat(997), "a".repeat(997))) succeeds
 }
 
 fn explained(problem: Problem) -> Text { "{problem}" }

@@ -1,8 +1,8 @@
 // Some of an application's own headers hold addresses, links or ids. A mail program looks for those
 // before it decodes anything, so these tests read them from the field as it's sent.
-import mail_composer { Draft, Header }
+import mail_composer
 import extra/mime
-import ./helpers { blank, composed, parsed }
+import ./helpers { composed, parsed, with_header }
 
 // In these, a name may come before the angle brackets.
 const with_names: [Str] = [
@@ -40,45 +40,45 @@ type Line = List<Piece> where it.size <= 6
 fn joined(line: Line) -> Text { line.map(piece => piece.text).join("") }
 
 // The field's value as it's sent, on one line.
-fn sent(name: Str, value: Str) -> List<u8> {
-  root = parsed(composed(Draft { ..blank(), headers: [Header { name, value }] }))
+fn value_as_sent(name: Str, value: Str) -> List<u8> {
+  root = parsed(composed(with_header(name, value)))
   root.headers.get(name) else panic("the header is missing")
 }
 
 // Spaces are left out, since a run of them is sent as one.
-fn addresses(value: [u8]) -> List<Text> {
+fn addresses_in_value(value: [u8]) -> List<Text> {
   mime.parse_mailboxes_lossy(value).map(mailbox => mailbox.address.replace(" ", ""))
 }
 
 test "a header of addresses is refused, or has the addresses that it was given" (line: Line) {
   value = joined(line) + each("", " <di@x.test>")
-  found = sent(each(with_names), value) catch mail_composer.Problem(problem) {
+  found = value_as_sent(each(with_names), value) catch mail_composer.Problem(problem) {
     expect problem is :invalid_header(_) and not value.is_ascii()
     return
   }
 
-  expect addresses(found) == addresses(value)
+  expect addresses_in_value(found) == addresses_in_value(value)
 }
 
 test "a header of links or ids is sent as it's given, or refused if it has an accent" (line: Line) {
   name = each(without_names)
   value = joined(line)
   if value.is_ascii() {
-    expect sent(name, value) == value.words().list().join(" ").into_bytes()
+    expect value_as_sent(name, value) == value.words().list().join(" ").into_bytes()
   } else {
-    expect sent(name, value) fails :invalid_header(name)
+    expect value_as_sent(name, value) fails :invalid_header(name)
   }
 }
 
 test "any accented name in quotes is accepted, and reads back beside its address" (line: Line) {
   name = "É{joined(line)}z"
   value = "\"{name.replace(`\`, `\\`).replace(`"`, `\"`)}\" <di@x.test>"
-  expect mime.parse_mailboxes_strict(sent(each(with_names), value))
+  expect mime.parse_mailboxes_strict(value_as_sent(each(with_names), value))
     == [mime.Mailbox { name, address: "di@x.test" }]
 }
 
 fn sender(value: Str) -> Text? {
-  sent("Sender", value).into_text() catch mail_composer.Problem(_) { none }
+  value_as_sent("Sender", value).into_text() catch mail_composer.Problem(_) { none }
 }
 
 test sender {

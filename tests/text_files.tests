@@ -1,18 +1,10 @@
 // A text file is sent as a body would be, but keeps its exact bytes.
 import codec
-import mail_composer { Attachment, Draft, Message, Picture }
+import mail_composer { Draft, Message }
 import extra/mime
-import ./helpers { blank, composed, parsed, token }
+import ./helpers { composed, parsed, token, with_file }
 
 const orders = "id,total\r\n7,4.50\r\n"
-
-fn with_file(bytes: [u8], media_type: Str = "text/csv", text: Str = "Hello") -> Draft {
-  Draft {
-    ..blank(),
-    text,
-    attachments: [Attachment { file_name: "orders.csv", bytes, media_type }],
-  }
-}
 
 fn last_part(message: Message) -> mime.Part {
   root = parsed(message)
@@ -20,21 +12,23 @@ fn last_part(message: Message) -> mime.Part {
 }
 
 // The last part's transfer encoding, and its content as it stands in the message.
-fn as_sent(message: Message) -> (Text, Text) {
+fn encoding_and_content(message: Message) -> (Text, Text) {
   file = last_part(message)
   encoding = file.headers.get_text("Content-Transfer-Encoding") else panic("no encoding")
   (encoding, file.body.utf8_lossy())
 }
 
-fn sent(text: Str) -> (Text, Text) {
+// How a text file with this content is encoded, after a body.
+fn encoded_file(text: Str) -> (Text, Text) {
   message = composed(with_file(text))
   expect last_part(message).decoded_body_strict() == text.bytes
-  as_sent(message)
+  encoding_and_content(message)
 }
 
 test "a plain text file is in the message word for word, and is still an attachment" {
-  message = composed(with_file(orders, each("text/csv", "TEXT/CSV")))
-  expect as_sent(message) == ("7bit", orders) and message.text.contains("\r\n\r\n{orders}")
+  message = composed(with_file(orders, each("text/csv", "TEXT/CSV"), "orders.csv"))
+  expect encoding_and_content(message) == ("7bit", orders)
+    and message.text.contains("\r\n\r\n{orders}")
 
   file = last_part(message)
   expect file.headers.get_text("Content-Type") == "text/csv"
@@ -43,52 +37,54 @@ test "a plain text file is in the message word for word, and is still an attachm
 
 test "a text file with an accent is in quoted-printable, and has its charset" {
   message = composed(with_file("name,total\r\nZoë Martin,4.50\r\n"))
-  expect as_sent(message) == ("quoted-printable", "name,total\r\nZo=C3=AB Martin,4.50\r\n")
+  expect encoding_and_content(message)
+    == ("quoted-printable", "name,total\r\nZo=C3=AB Martin,4.50\r\n")
   expect last_part(message).headers.get_text("Content-Type") == "text/csv; charset=utf-8"
 }
 
 test "the shorter encoding is used, and quoted-printable wins a tie" {
-  expect sent("領収書\r\n") == ("base64", "6aCY5Y+O5pu4DQo=\r\n")
-  expect sent("Zoë\r\n") == ("quoted-printable", "Zo=C3=AB\r\n")
+  expect encoded_file("領収書\r\n") == ("base64", "6aCY5Y+O5pu4DQo=\r\n")
+  expect encoded_file("Zoë\r\n") == ("quoted-printable", "Zo=C3=AB\r\n")
 }
 
 test "a line that ends in a space or passes 76 characters is encoded" {
   x = "x".repeat(75)
-  expect sent("total \r\n") == ("quoted-printable", "total=20\r\n")
-  expect sent("{x}x\r\n") == ("7bit", "{x}x\r\n")
-  expect sent("{x}xx\r\n") == ("quoted-printable", "{x}=\r\nxx\r\n")
+  expect encoded_file("total \r\n") == ("quoted-printable", "total=20\r\n")
+  expect encoded_file("{x}x\r\n") == ("7bit", "{x}x\r\n")
+  expect encoded_file("{x}xx\r\n") == ("quoted-printable", "{x}=\r\nxx\r\n")
 }
 
 test "a file needs a last line break only if it ends the message" {
-  expect sent("paid") == ("7bit", "paid")
-  expect sent("") == ("7bit", "")
-  expect as_sent(composed(with_file("", text: ""))) == ("7bit", "")
+  expect encoded_file("paid") == ("7bit", "paid")
+  expect encoded_file("") == ("7bit", "")
+  expect encoding_and_content(composed(with_file("", text: ""))) == ("7bit", "")
 
   alone = with_file("paid", text: "")
-  expect as_sent(composed(alone)) == ("quoted-printable", "paid=\r\n")
+  expect encoding_and_content(composed(alone)) == ("quoted-printable", "paid=\r\n")
   expect composed(alone).text.ends_with("\r\n\r\npaid=\r\n")
 
   two = Draft { ..alone, attachments: alone.attachments + alone.attachments }
-  expect as_sent(composed(two)) == ("7bit", "paid")
+  expect encoding_and_content(composed(two)) == ("7bit", "paid")
 }
 
 test "a file that isn't UTF-8, isn't text or is a picture is in base64" {
-  expect as_sent(composed(with_file([0x5a, 0x6f, 0xeb, 0x0d, 0x0a]))) == ("base64", "Wm/rDQo=\r\n")
+  expect encoding_and_content(composed(with_file([0x5a, 0x6f, 0xeb, 0x0d, 0x0a])))
+    == ("base64", "Wm/rDQo=\r\n")
 
   encoded = "aWQsdG90YWwNCjcsNC41MA0K\r\n"
   other_type = each("application/json", "texts/csv", "application/text")
-  expect as_sent(composed(with_file(orders, other_type))) == ("base64", encoded)
+  expect encoding_and_content(composed(with_file(orders, other_type))) == ("base64", encoded)
 
-  pictures: List<Picture> = [Picture { id: "a", media_type: "text/csv", bytes: orders.bytes }]
-  expect as_sent(composed(Draft { ..blank(), text: "Hello", pictures })) == ("base64", encoded)
+  expect encoding_and_content(composed(with_file(orders, place: :picture_alone)))
+    == ("base64", encoded)
 }
 
 test "a lone LF or CR isn't turned into CR LF, as a body's is" {
-  expect sent("INV-1001 was paid\nINV-1002 is late\n")
+  expect encoded_file("INV-1001 was paid\nINV-1002 is late\n")
     == ("quoted-printable", "INV-1001 was paid=0A=\r\nINV-1002 is late=0A=\r\n")
-  expect sent("INV-1001 was paid\rINV-1002 is late\r\r\n")
+  expect encoded_file("INV-1001 was paid\rINV-1002 is late\r\r\n")
     == ("quoted-printable", "INV-1001 was paid=0D=\r\nINV-1002 is late=0D\r\n")
-  expect sent("1\n2\n3\n") == ("base64", "MQoyCjMK\r\n")
+  expect encoded_file("1\n2\n3\n") == ("base64", "MQoyCjMK\r\n")
 }
 
 test "a search finds each line of a log, however its lines end" {
@@ -102,7 +98,7 @@ test "a text file that holds the boundary can't start a part" {
   message = composed(with_file(text))
   root = parsed(message)
   expect root.headers.param_strict("Content-Type", "boundary") == "=_mixed_{token}1"
-  expect root.parts.size == 2 and as_sent(message) == ("7bit", text)
+  expect root.parts.size == 2 and encoding_and_content(message) == ("7bit", text)
 }
 
 // What a relay or a reader could change, or take for an escape or a boundary.
@@ -166,11 +162,11 @@ fn expect_the_rule(text: Str, is_alone: Bool) {
   expect last_part(message).body.size <= base64.size
 
   if can_go_as_it_is(text, is_alone) {
-    expect as_sent(message) == ("7bit", text) and message.text.contains(text)
+    expect encoding_and_content(message) == ("7bit", text) and message.text.contains(text)
   } else if printable.size <= base64.size {
-    expect as_sent(message) == ("quoted-printable", printable)
+    expect encoding_and_content(message) == ("quoted-printable", printable)
   } else {
-    expect as_sent(message) == ("base64", base64)
+    expect encoding_and_content(message) == ("base64", base64)
   }
 }
 
