@@ -3,7 +3,7 @@ import codec
 import mail_composer { Audience, Draft, Mailbox, reply }
 import extra/mime
 import ../helpers { composed, field_names, parsed }
-import ./samples { answer, from_zoe }
+import ./samples { answer, from_zoe, to_all }
 
 // How a message spells each person, and how the delivery list does, if it can.
 table Person | written: Str       | listed: Str        | is_me: Bool {
@@ -27,7 +27,7 @@ fn mailboxes(known: Known?) -> List<Mailbox> {
   if known is some(one) { [Mailbox("{one.name}@x.test")] } else { [] }
 }
 
-// The ticket's rules, on people and not on text. Returns the reply's To and Cc.
+// README.md's rules for a reply's recipients, on people and not on text. Returns its To and Cc.
 fn model(fields: Fields, given: Given, audience: Audience) -> (List<Text>, List<Text>) {
   var to = mailboxes(given.to).map(one => one.address)
   var cc = mailboxes(given.cc).map(one => one.address)
@@ -47,7 +47,7 @@ fn model(fields: Fields, given: Given, audience: Audience) -> (List<Text>, List<
   (to, cc)
 }
 
-fn addresses(message: mime.Part, name: Str) -> List<Text> {
+fn addresses_in_header(message: mime.Part, name: Str) -> List<Text> {
   mime.parse_mailboxes_strict(message.headers.get(name) else []).map(one => one.address)
 }
 
@@ -75,7 +75,8 @@ test "a reply's recipients match a plain model" (fields: Fields, given: Given, a
   }
 
   message = composed(reply(received, draft, ["sales@X.test"], audience))
-  expect addresses(parsed(message), "To") == to and addresses(parsed(message), "Cc") == cc
+  expect addresses_in_header(parsed(message), "To") == to
+    and addresses_in_header(parsed(message), "Cc") == cc
   expect message.recipients == Set.of(to + cc + draft.bcc.map(one => one.address)).keys()
 }
 
@@ -111,9 +112,9 @@ test "a damaged message is refused, or gives a reply that composes" (damage: [(u
   var received = from_zoe().into_bytes()
   for (at, b) in damage { received[Int(at) % received.size] = b }
 
-  draft = reply(received, answer(), audience: :everyone) catch problem {
+  draft = to_all(received) catch problem {
     expect problem is :no_from_address | :invalid_address(_)
-      or (problem is :invalid_header(_) and received.has('\r'))
+      or (problem is :invalid_header(_) and received.replace("\r\n", "").has('\r'))
     return
   }
 

@@ -1,8 +1,6 @@
 // README.md warns of these, since a reply may drop someone, show a blind copy or miss the text.
-import mail_composer { Draft, Mailbox, reply }
-import ./samples { answer, from_ann }
-
-fn to_all(fields: [Text]) -> Draft { reply(from_ann(fields), answer(), [], :everyone) }
+import mail_composer { Mailbox, reply }
+import ./samples { answer, from_ann, to_all }
 
 test "a recipient who can't be told from a name is taken for one" {
   (written, name) = each(
@@ -10,22 +8,24 @@ test "a recipient who can't be told from a name is taken for one" {
     (`"zoe@example.org" Bo`, "zoe@example.org Bo"),
     ("=?utf-8?q?zoe=40example.org?= Bo", "zoe@example.org Bo"),
   )
-  expect to_all(["Cc: {written} <bo@example.org>"]).cc == [Mailbox("bo@example.org", name)]
+  expect to_all(from_ann(["Cc: {written} <bo@example.org>"])).cc
+    == [Mailbox("bo@example.org", name)]
 }
 
 test "stray quotes or parentheses that pair up hide the address between them" {
   cc = each(`27" Screens <a@x.test>, 24" Screens <b@x.test>`, "A :( <a@x.test>, B :) <b@x.test>")
-  expect to_all(["Cc: {cc}"]).cc.map(mailbox => mailbox.address) == ["b@x.test"]
+  expect to_all(from_ann(["Cc: {cc}"])).cc.map(mailbox => mailbox.address) == ["b@x.test"]
 }
 
 test "a line that's neither a header nor indented starts the body" {
-  draft = to_all(["Subject: Your order", "of 5 January", "Bcc: boss@x.test,", "audit@x.test"])
+  draft =
+    to_all(from_ann(["Subject: Your order", "of 5 January", "Bcc: boss@x.test,", "audit@x.test"]))
   expect draft.subject == "Re: Your order"
   expect draft.text.ends_with("> of 5 January\n> Bcc: boss@x.test,\n> audit@x.test\n>\n> Hi\n")
 }
 
 test "such a line continues the header before it, if the headers then end properly" {
-  draft = to_all(["Subject: Your order", "of 5 January", "Bcc: boss@x.test"])
+  draft = to_all(from_ann(["Subject: Your order", "of 5 January", "Bcc: boss@x.test"]))
   expect draft.subject == "Re: Your order of 5 January" and draft.text.ends_with("wrote:\n> Hi\n")
 
   expect reply(
@@ -39,13 +39,13 @@ test "a stray line after a Cc adds to it, even if it's a damaged Bcc" {
     ("cy@example.org", "cy@example.org"),
     ("\u{feff}Bcc: boss@example.com", "boss@example.com"),
   )
-  expect to_all(["Cc: bo@example.org,", line, "Subject: a"]).cc
+  expect to_all(from_ann(["Cc: bo@example.org,", line, "Subject: a"])).cc
     == [Mailbox("bo@example.org"), Mailbox(address)]
 }
 
 test "a damaged Bcc is refused if no comma ends the Cc before it" {
   fields: List<Text> = ["Cc: bo@example.org", "\u{feff}Bcc: boss@example.com", "Subject: a"]
-  expect to_all(fields) fails :invalid_address(_)
+  expect to_all(from_ann(fields)) fails :invalid_address(_)
 }
 
 // A reply's text, if the received one is inside `depth` multiparts.
@@ -56,7 +56,7 @@ fn text_at_depth(depth: Size) -> Text {
   }
 
   received = from_ann(["Content-Type: multipart/mixed; boundary={depth - 1}b"], body)
-  reply(received, answer(), [], :everyone).text
+  to_all(received).text
 }
 
 test "text that's inside more than 100 multiparts isn't found" {

@@ -1,7 +1,7 @@
 // Some programs end a line at a lone CR, so what follows one may be a header of its own.
 import mail_composer { Audience, Draft, Header, reply }
 import ../helpers { composed }
-import ./samples { answer, from_ann }
+import ./samples { answer, from_ann, to_all }
 
 test "a header that may hide another after a lone CR refuses any reply" {
   field = each(
@@ -20,7 +20,7 @@ test "a header that may hide another after a lone CR refuses any reply" {
 
 test "a fold just before the colon doesn't turn a blind copy into a group" {
   received = from_ann(["Cc: bo@example.org,\rBcc\n : boss@example.com"])
-  expect reply(received, answer(), [], :everyone) fails :invalid_header("Cc")
+  expect to_all(received) fails :invalid_header("Cc")
 }
 
 test "a hidden header comes before the message's other problems" {

@@ -1,15 +1,15 @@
 // A lenient parser reads a malformed header of addresses without complaint, and may lose someone.
 import mail_composer { Draft, Mailbox, reply }
-import ./samples { answer, from_ann, from_zoe }
+import ./samples { addresses, answer, from_ann, from_zoe, to_all, with_each_line_ending }
 
 // The addresses that a reply to all takes from this Cc, or none if it's refused.
-fn copied(cc: Str) -> Text? {
-  draft = reply(from_zoe(["To", "Cc: {cc}"]), answer(), audience: :everyone) catch problem {
+fn addresses_copied(cc: Str) -> Text? {
+  draft = to_all(from_zoe(["To", "Cc: {cc}"])) catch problem {
     expect problem is :invalid_address(_)
     return none
   }
 
-  draft.cc.map(mailbox => mailbox.address).join(" ")
+  addresses(draft.cc)
 }
 
 test "a header that may hide or invent someone is refused, only if it's needed" {
@@ -24,7 +24,7 @@ test "a header that may hide or invent someone is refused, only if it's needed" 
     `"a@x, b@x`,
     "(a@x",
   )
-  expect reply(from_zoe(["Cc: {value}"]), answer(), audience: :everyone) fails :invalid_address(_)
+  expect to_all(from_zoe(["Cc: {value}"])) fails :invalid_address(_)
   expect reply(from_zoe(["Cc: {value}"]), answer()) succeeds
 
   expect reply(from_zoe(["{each("From", "Reply-To")}: {value}"]), answer()) fails :invalid_address(
@@ -34,7 +34,7 @@ test "a header that may hide or invent someone is refused, only if it's needed" 
 }
 
 // These are odd, but have only one meaning.
-test copied {
+test addresses_copied {
   "Lee, Ann <a@x.test>"                               => "a@x.test"
   "a@x.test; b@x.test,, "                             => "a@x.test b@x.test"
   "A@x.test <a@x.test>, 'b@x.test' <b@x.test>"        => "a@x.test b@x.test"
@@ -72,11 +72,11 @@ type Line = List<Piece> where it.size <= 8
 test "any header is refused, or gives exactly the people that it openly names" (line: Line) {
   cc = line.map(piece => piece.text).join("")
   if line.has(:blind) {
-    expect reply(from_zoe(["Cc: {cc}"]), answer(), audience: :everyone) fails :invalid_header("Cc")
+    expect to_all(from_zoe(["Cc: {cc}"])) fails :invalid_header("Cc")
     return
   }
 
-  found = copied(cc) else return
+  found = addresses_copied(cc) else return
   named = line.filter(piece => piece is :ann | :bo | :cy | :di).map(piece => "{piece.name}@x.test")
   expect found.words().list().sorted().join(" ") == Set.of(named).keys().sorted().join(" ")
 }
@@ -86,17 +86,16 @@ test "a refusal holds the first address that can't be sent to, or else the whole
     ("cy@example.org, Bo <bo@example.org", "cy@example.org, Bo <bo@example.org"),
     ("a%b@x.test, Bo <bo@example.org", "a%b@x.test"),
   )
-  expect reply(from_ann(["Cc: {cc}"]), answer(), [], :everyone) fails :invalid_address(at_fault)
+  expect to_all(from_ann(["Cc: {cc}"])) fails :invalid_address(at_fault)
 }
 
 test "empty angle brackets with no name are nobody" {
-  expect reply(from_ann(["Cc: <>, bo@example.org"]), answer(), [], :everyone).cc
-    == [Mailbox("bo@example.org")]
+  expect to_all(from_ann(["Cc: <>, bo@example.org"])).cc == [Mailbox("bo@example.org")]
 }
 
 test "a From that can't be read is shown as it's written, if a Reply-To takes its place" {
   received = "From: Ann <ann@example.org\nReply-To: desk@example.org\n\nHi"
-  draft = reply(received.replace("\n", each("\n", "\r\n")), answer(), [], :everyone)
+  draft = to_all(with_each_line_ending(received))
   expect draft.to == [Mailbox("desk@example.org")] and draft.cc.is_empty()
   expect draft.text == "Voici.\n\nAnn <ann@example.org wrote:\n> Hi\n"
 }

@@ -1,11 +1,11 @@
 // The parser takes whatever comes before an address for its name, even another recipient.
 import mail_composer { Mailbox, reply }
-import ./samples { answer, from_ann }
+import ./samples { answer, from_ann, to_all }
 
 // This is Zoë <zoe@example.org>.
 const zoe = "=?utf-8?b?Wm/DqyA8em9lQGV4YW1wbGUub3JnPg==?="
 
-fn copied(cc: Str) -> List<Mailbox> { reply(from_ann(["Cc: {cc}"]), answer(), [], :everyone).cc }
+fn copied(cc: Str) -> List<Mailbox> { to_all(from_ann(["Cc: {cc}"])).cc }
 
 test "a recipient who'd become part of a name is refused, only if the header is needed" {
   value = each(

@@ -1,6 +1,6 @@
 import mail_composer { Draft, reply }
 import ../helpers { composed, outline, parsed }
-import ./samples { answer, from_ann, from_zoe }
+import ./samples { answer, from_ann, from_zoe, to_all }
 
 // The only body that a reader finds once the draft is composed, with LF for each CR LF.
 fn body(draft: Draft, media_type: Str = "text/plain") -> Text {
@@ -31,7 +31,7 @@ const page = "Content-Type: text/html\n\n<p>Page</p>"
 const hello = "Content-Type: text/plain\n\nHello"
 
 test "my text gains the heading and the quoted lines, unless I turn that off" {
-  received = from_zoe().replace("\n", each("\n", "\r\n"))
+  received = from_zoe()
   expect body(reply(received, answer())) == """
     Voici.
 
@@ -95,8 +95,7 @@ test "any disposition but inline makes a part an attachment, and an empty name d
   )
   parts = "--b\n{field}\n\nFirst\n--b\n\nSecond\n--b--\n"
   received = from_ann(["Content-Type: multipart/mixed; boundary=b"], parts)
-  expect reply(received, answer(), [], :everyone).text
-    == "Voici.\n\nann@example.org wrote:\n> {text}\n"
+  expect to_all(received).text == "Voici.\n\nann@example.org wrote:\n> {text}\n"
 }
 
 test "my HTML gains the quotation, with no markup from the received message" {

@@ -1,37 +1,32 @@
 import mail_composer { Audience, Draft, Mailbox, reply }
 import ../helpers { composed }
-import ./samples { answer, from_zoe, header }
+import ./samples { addresses, answer, from_zoe, header, to_all }
 
 const zoe = "Zoë <zoe@example.org>"
 const ann = `"Lee, Ann" <ann@example.org>`
 
-fn to_all(changes: [Text], draft: Draft = answer(), mine: [Text] = []) -> Draft {
-  reply(from_zoe(changes), draft, mine, :everyone)
-}
-
-fn addresses(mailboxes: [Mailbox]) -> Text { mailboxes.map(mailbox => mailbox.address).join(" ") }
-
-test "a reply is to the sender alone, with either line ending" {
-  draft = reply(from_zoe().replace("\n", each("\n", "\r\n")), answer())
+test "a reply is to the sender alone" {
+  draft = reply(from_zoe(), answer())
   expect header(draft, "To") == zoe and header(draft, "Cc") is none
   expect composed(draft).recipients == ["zoe@example.org"]
 }
 
 test "a reply to all copies the others, with a group's members, once each" {
-  expect header(to_all([]), "To") == zoe
-  expect header(to_all([]), "Cc") == "{ann}, bo@example.org"
+  expect header(to_all(from_zoe()), "To") == zoe
+  expect header(to_all(from_zoe()), "Cc") == "{ann}, bo@example.org"
 }
 
 test "my blind copies play no part" {
-  message = composed(to_all([], Draft { ..answer(), bcc: [Mailbox("bo@example.org")] }))
-  expect message.text == composed(to_all([])).text
+  message = composed(to_all(from_zoe(), Draft { ..answer(), bcc: [Mailbox("bo@example.org")] }))
+  expect message.text == composed(to_all(from_zoe())).text
   expect message.recipients == ["zoe@example.org", "ann@example.org", "bo@example.org"]
 }
 
 test "my own addresses are skipped, in any letter case" {
-  expect header(to_all([], mine: ["BO@example.org"]), "Cc") == ann
-  expect header(to_all([], Draft { ..answer(), reply_to: [Mailbox("BO@example.org")] }), "Cc")
-    == ann
+  expect header(to_all(from_zoe(), mine: ["BO@example.org"]), "Cc") == ann
+
+  draft = Draft { ..answer(), reply_to: [Mailbox("BO@example.org")] }
+  expect header(to_all(from_zoe(), draft), "Cc") == ann
 }
 
 test "my own address is skipped however it's spelled, even if it can't be sent to" {
@@ -42,16 +37,17 @@ test "my own address is skipped however it's spelled, even if it can't be sent t
     (`"a..b"@docomo.ne.jp`, "a..b@docomo.ne.jp"),
     ("zoë@example.com", `"ZOË"@example.com`),
   )
-  expect addresses(to_all(["Cc: {received}"], mine: [mine]).cc) == "ann@example.org"
+  expect addresses(to_all(from_zoe(["Cc: {received}"]), mine: [mine]).cc) == "ann@example.org"
 }
 
 test "Reply-To takes the sender's place, if it names someone other than me" {
-  draft = to_all(["Reply-To: desk@example.org"])
+  draft = to_all(from_zoe(["Reply-To: desk@example.org"]))
   expect header(draft, "To") == "desk@example.org"
   expect not composed(draft).recipients.has("zoe@example.org")
 
-  expect header(to_all(["Reply-To: {each("help@example.com", "", "none:;", "<>")}"]), "To") == zoe
-  expect addresses(to_all(["Reply-To: help@example.com, a@x, b@x"]).to) == "a@x b@x"
+  nobody_else = each("help@example.com", "", "none:;", "<>")
+  expect header(to_all(from_zoe(["Reply-To: {nobody_else}"])), "To") == zoe
+  expect addresses(to_all(from_zoe(["Reply-To: help@example.com, a@x, b@x"])).to) == "a@x b@x"
 }
 
 test "a Reply-To that I've already addressed still takes the sender's place" {
@@ -62,7 +58,7 @@ test "a Reply-To that I've already addressed still takes the sender's place" {
 test "people are added after mine, and letter case counts before the @" {
   to: List<Mailbox> = [Mailbox("cy@x.test"), Mailbox("ann@Example.org", "Annie")]
   cc: List<Mailbox> = [Mailbox("Bo@example.org"), Mailbox("help@example.com")]
-  draft = to_all([], Draft { ..answer(), to, cc })
+  draft = to_all(from_zoe(), Draft { ..answer(), to, cc })
   expect draft.to == to + [Mailbox("zoe@example.org", "Zoë")]
   expect draft.cc == cc + [Mailbox("bo@example.org")]
 }
@@ -77,7 +73,7 @@ test "a follow-up to my own message goes to its recipients, and not its blind co
     Hi
     """
 
-  draft = reply(saved, answer(), audience: :everyone)
+  draft = to_all(saved)
   expect header(draft, "To") == "zoe@example.org" and header(draft, "Cc") == `"a..b"@docomo.ne.jp`
   expect composed(draft).recipients == ["zoe@example.org", `"a..b"@docomo.ne.jp`]
   expect not composed(draft).text.contains("boss")
@@ -89,7 +85,7 @@ test "a note to myself gains nobody" {
 }
 
 test "of a repeated header, the first counts" {
-  draft = to_all(["From: a@x\nfrom: b@x", "To: c@x\nTo: d@x", "Cc:\nCc: e@x"])
+  draft = to_all(from_zoe(["From: a@x\nfrom: b@x", "To: c@x\nTo: d@x", "Cc:\nCc: e@x"]))
   expect addresses(draft.to) == "a@x" and addresses(draft.cc) == "c@x"
 }
 
@@ -105,7 +101,7 @@ test "a name's control characters become spaces" {
 test "an address that can't be sent to is refused, only if it would be added" {
   address = each("zoë@example.org", "root", "a%b@x.test", "a b@x.test", "=?utf-8?q?a=40x?=")
   received = from_zoe(["Cc: Team: bo@example.org, ann@EXAMPLE.org;, {address}"])
-  expect reply(received, answer(), audience: :everyone) fails :invalid_address(address)
+  expect to_all(received) fails :invalid_address(address)
   expect reply(received, answer()) == reply(from_zoe(), answer())
 
   expect reply(from_zoe(["From: {address}"]), answer()) fails :invalid_address(address)
@@ -114,5 +110,5 @@ test "an address that can't be sent to is refused, only if it would be added" {
 
 test "quotes can't smuggle in another address" {
   address = each(`"e@evil.test"@x.test`, `"a,b"@x.test`, `"a\"b"@x.test`, `""@x.test`, "Bo <>")
-  expect to_all(["Cc: {address}"]) fails :invalid_address(_)
+  expect to_all(from_zoe(["Cc: {address}"])) fails :invalid_address(_)
 }

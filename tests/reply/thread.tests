@@ -4,7 +4,7 @@ import ./samples { answer, from_zoe, header }
 
 // The reply's In-Reply-To and References, with a dash for one that isn't written.
 fn thread(changes: [Text]) -> Text {
-  draft = reply(from_zoe(changes).replace("\n", each("\n", "\r\n")), answer())
+  draft = reply(from_zoe(changes), answer())
   "{header(draft, "In-Reply-To") else "-"} / {header(draft, "References") else "-"}"
 }
 
