@@ -1,6 +1,6 @@
 // README.md warns of these, since a reply may drop someone, show a blind copy or miss the text.
 import mail_composer { Mailbox, reply }
-import ./samples { answer, from_ann, to_all }
+import ./samples { addresses, answer, from_ann, from_zoe, to_all }
 
 test "a recipient who can't be told from a name is taken for one" {
   (written, name) = each(
@@ -14,7 +14,12 @@ test "a recipient who can't be told from a name is taken for one" {
 
 test "stray quotes or parentheses that pair up hide the address between them" {
   cc = each(`27" Screens <a@x.test>, 24" Screens <b@x.test>`, "A :( <a@x.test>, B :) <b@x.test>")
-  expect to_all(from_ann(["Cc: {cc}"])).cc.map(mailbox => mailbox.address) == ["b@x.test"]
+  expect addresses(to_all(from_ann(["Cc: {cc}"])).cc) == "b@x.test"
+}
+
+test "of a repeated header, the first counts" {
+  draft = to_all(from_zoe(["From: a@x\nfrom: b@x", "To: c@x\nTo: d@x", "Cc:\nCc: e@x"]))
+  expect addresses(draft.to) == "a@x" and addresses(draft.cc) == "c@x"
 }
 
 test "a line that's neither a header nor indented starts the body" {

@@ -84,11 +84,6 @@ test "a note to myself gains nobody" {
   expect composed(draft) fails :no_recipients
 }
 
-test "of a repeated header, the first counts" {
-  draft = to_all(from_zoe(["From: a@x\nfrom: b@x", "To: c@x\nTo: d@x", "Cc:\nCc: e@x"]))
-  expect addresses(draft.to) == "a@x" and addresses(draft.cc) == "c@x"
-}
-
 test "a name's control characters become spaces" {
   (name, shown) = each(
     ("=?utf-8?q?_a=0D=0ABcc:_e=40x=09?=", "a  Bcc: e@x"),

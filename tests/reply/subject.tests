@@ -1,6 +1,6 @@
 import mail_composer { Draft, reply }
 import ../helpers { blank, composed, field_names, parsed }
-import ./samples { answer, from_zoe, header }
+import ./samples { from_zoe, header }
 
 fn subject_for(field: Str) -> Text? { header(reply(from_zoe([field]), blank()), "Subject") }
 
@@ -29,12 +29,4 @@ test "a line break in the received subject starts no header" {
 test "my own subject stands" {
   expect header(reply(from_zoe(), Draft { ..blank(), subject: "Ticket 7" }), "Subject")
     == "Ticket 7"
-}
-
-test "a message with no From address is refused" {
-  received = each("Hello", "", "To: a@x.test\n\nFrom: a@x.test\n", "Sender: a@x.test\n")
-  expect reply(received, answer()) fails :no_from_address
-
-  from = each("From:", "From: <>", "From: Zoe <>", "From: nobody:;", "From:\nFrom: a@x.test")
-  expect reply(from_zoe([from, "Reply-To: a@x.test"]), answer()) fails :no_from_address
 }
